@@ -1,0 +1,93 @@
+// Reads one rally in the scout's shorthand: the score, the touches and the winner.
+//
+//     3-2 THA1 sl b5, MAS2 rf b4, MAS2 fh a4, MAS3 ar c2 > MAS
+import ./court { Mark }
+import ./tournament { Fixture, Kind, Occasion, Rally, Score, Slot, Source, Touch }
+
+// What's wrong with a line, in words for the scout.
+pub data Mistake { message: Text }
+
+const letters = ascii_set_where(c => c is 'a'..='z' | 'A'..='Z')
+
+pub fn without_comment(line: Str) -> Str { line.cut('#').0.trim() }
+
+pub fn parse(take source: Source, occasion: Occasion) -> Rally {
+  (play, some(winner_code)) = without_comment(source.text).cut('>')
+    else fail Mistake { message: "a rally ends with its winner, as in > {occasion.fixture.first}" }
+
+  (score_word, touch_list) = first_word(play)
+  score = parse_score(score_word)
+  var touches = List<Touch>()
+  for text in touch_list.split(',') { touches.push(parse_touch(text, occasion.fixture)) }
+  winner = parse_team(winner_code.trim(), occasion.fixture)
+
+  check_serve(touches, occasion)
+  check_halves(touches, occasion)
+  Rally { occasion, score, touches, winner, source }
+}
+
+// Returns the first word, and what follows it without the space between them.
+pub fn first_word(text: Str) -> (Str, Str) {
+  trimmed = text.trim()
+  word = trimmed.words().first() else return ("", "")
+  (word, trimmed.trim_prefix(word).trim())
+}
+
+pub fn parse_number(digits: Str) -> Size? { Size.of(try digits.parse_digits(10)) }
+
+pub fn parse_team(code: Str, fixture: Fixture) -> Slot {
+  fixture.slot_of(code.upper_ascii()) else fail Mistake {
+    message: "expected {fixture.first} or {fixture.second}, but found \"{code}\"",
+  }
+}
+
+fn parse_score(word: Str) -> Score {
+  if word.cut('-') is (left, some(right))
+      and parse_number(left) is some(first)
+      and parse_number(right) is some(second) {
+    return Score { first, second }
+  }
+
+  fail Mistake { message: "\"{word}\" isn't a score, such as 3-2" }
+}
+
+fn parse_touch(text: Str, fixture: Fixture) -> Touch {
+  [player, code, place] = text.words().list()
+    else fail Mistake { message: "\"{text.trim()}\" isn't a player, a kind of touch and a zone" }
+
+  shirt_at = player.skip(0, letters)
+  shirt = parse_number(player[shirt_at..])
+    else fail Mistake { message: "\"{player}\" isn't a player, such as {fixture.first}1" }
+
+  kind = Kind.from_code(code) else fail Mistake { message: "\"{code}\" isn't a kind of touch" }
+  mark = Mark.parse(place)
+    else fail Mistake { message: "\"{place}\" isn't a zone: write a1 to c6, net or out" }
+
+  Touch { by: parse_team(player[..shirt_at], fixture), shirt, kind, mark }
+}
+
+// A change of ends that the scout forgot to note would mirror every zone after it. It shows up as a
+// serve into the server's own half.
+fn check_serve(touches: [Touch], occasion: Occasion) {
+  serve = touches[0]
+  if not serve.kind.is_serve { fail Mistake { message: "a rally begins with a serve" } }
+  if touches[1..].any(touch => touch.kind.is_serve) {
+    fail Mistake { message: "only the first touch can be a serve" }
+  }
+
+  if serve.mark is :square(square) and square.end() == occasion.end_of(serve.by) {
+    team = occasion.fixture.team(serve.by)
+    fail Mistake { message: "{team} serves into its own half. Did the teams change ends?" }
+  }
+}
+
+// Either team may play a ball that came off the net or went outside the lines.
+fn check_halves(touches: [Touch], occasion: Occasion) {
+  for at in 1..touches.size {
+    by = touches[at].by
+    if touches[at - 1].mark is :square(square) and square.end() != occasion.end_of(by) {
+      team = occasion.fixture.team(by)
+      fail Mistake { message: "touch {at + 1} is by {team}, but the ball is in the other half" }
+    }
+  }
+}

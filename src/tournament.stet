@@ -1,0 +1,77 @@
+// A tournament as the scout recorded it, before any team is chosen.
+import ./court { End, Mark }
+
+pub table Kind    | code: Str | title: Str        | is_serve: Bool {
+  instep_serve    | "sl"      | "instep serve"    | true
+  inside_serve    | "si"      | "inside serve"    | true
+  sole_serve      | "ss"      | "sole serve"      | true
+  drop_serve      | "sd"      | "drop serve"      | true
+  foot_reception  | "rf"      | "foot reception"  | false
+  thigh_reception | "rt"      | "thigh reception" | false
+  chest_reception | "rc"      | "chest reception" | false
+  head_reception  | "rh"      | "head reception"  | false
+  high_set        | "fh"      | "high set"        | false
+  quick_set       | "fq"      | "quick set"       | false
+  wide_set        | "fw"      | "wide set"        | false
+  roll_spike      | "ar"      | "roll spike"      | false
+  sunback_spike   | "as"      | "sunback spike"   | false
+  scissor_spike   | "ac"      | "scissor spike"   | false
+  header          | "ah"      | "header"          | false
+  tap             | "at"      | "tap"             | false
+  free_ball       | "af"      | "free ball"       | false
+  leg_block       | "bl"      | "leg block"       | false
+  back_block      | "bb"      | "back block"      | false
+}
+
+pub fn Kind.from_code(code: Str) -> Kind? {
+  for kind in Kind.all {
+    if kind.code.equals_no_case_ascii(code) { return kind }
+  }
+
+  none
+}
+
+// One of a match's two teams, by the order in which the match names them.
+pub type Slot = first | second
+
+pub fn Slot.other(self) -> Slot {
+  if self is :first { :second } else { :first }
+}
+
+// A match. `first` and `second` are teams' codes, in capitals.
+pub data Fixture { first: Text, second: Text, title: Text } where first != second
+
+pub fn Fixture.team(self, slot: Slot) -> Str {
+  if slot is :first { @first } else { @second }
+}
+
+pub fn Fixture.slot_of(self, code: Str) -> Slot? {
+  if code == @first { :first } else if code == @second { :second } else { none }
+}
+
+pub data Score { first: Size, second: Size }
+
+pub fn Score.of(self, slot: Slot) -> Size {
+  if slot is :first { @first } else { @second }
+}
+
+// When a rally was played, and which team had the near end.
+pub data Occasion { fixture: Fixture, set_number: Size, near: Slot }
+
+pub fn Occasion.end_of(self, slot: Slot) -> End {
+  if slot == @near { :near } else { :far }
+}
+
+pub data Touch { by: Slot, shirt: Size, kind: Kind, mark: Mark }
+
+// A line of a scout's file.
+pub data Source { file: Text, line_number: Size, text: Text }
+
+// `score` is the score before the serve.
+pub data Rally {
+  occasion: Occasion,
+  score: Score,
+  touches: List<Touch>,
+  winner: Slot,
+  source: Source,
+}
