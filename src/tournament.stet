@@ -75,3 +75,6 @@ pub data Rally {
   winner: Slot,
   source: Source,
 }
+
+// `team_names` has every team that the files declare, by its code.
+pub data Tournament { team_names: Map<Text, Text> = Map(), rallies: List<Rally> = [] }

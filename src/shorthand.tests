@@ -1,0 +1,105 @@
+const teams = "team THA Thailand\nteam MAS Malaysia\n"
+
+// Five lines, after which a rally may come.
+const opening = teams + "match THA MAS Final\nset 1\nnear THA\n"
+const ace = "THA1 sl b5 > THA\n"
+
+fn read_files(files: [Str]) -> Reader {
+  var reader = Reader.new()
+  for index, contents in files { reader.add_file("file{index + 1}", contents) }
+  reader
+}
+
+fn problems_in(files: [Str]) -> List<Text> {
+  read_files(files).problems.map(problem => problem.describe())
+}
+
+test "each rally gets its match, its set, its ends and its line" {
+  reader = read_files([
+    opening
+      + "0-0 {ace}\n# They change ends.\nnear MAS\n1-0 THA1 sl b2 > MAS\n"
+      + "SET 2\nNear mas\n0-0 MAS1 sd a4 > MAS",
+  ])
+  expect reader.problems.is_empty()
+  expect reader.tournament.team_names == Map.of_pairs([("THA", "Thailand"), ("MAS", "Malaysia")])
+
+  rallies = reader.tournament.rallies
+  expect rallies.map(rally => rally.source.line_number) == [6, 10, 13]
+  expect rallies.map(rally => rally.occasion.set_number) == [1, 1, 2]
+  expect rallies.map(rally => rally.occasion.near) == [:first, :second, :second]
+  expect rallies[0].occasion.fixture == Fixture { first: "THA", second: "MAS", title: "Final" }
+}
+
+test "a file from Windows can be read" {
+  reader = read_files(["\u{feff}" + (opening + "0-0 {ace}").replace("\n", "\r\n")])
+  expect reader.problems.is_empty() and reader.tournament.rallies.size == 1
+}
+
+test "a later file knows the teams, but doesn't carry on the match" {
+  expect problems_in([opening, "match MAS THA Group A\nset 1\nnear THA\n0-0 {ace}"]).is_empty()
+  expect problems_in([opening, teams]).is_empty()
+  expect problems_in([opening, "0-0 {ace}"])
+    == ["file2:1: a rally needs a match line, a set line and then a near line above it"]
+}
+
+test "a wrong heading says why" {
+  (line, message) = each(
+    ("team KOR", "a team has a code of letters and a name, as in team THA Thailand"),
+    ("team U21 Juniors", "a team has a code of letters and a name, as in team THA Thailand"),
+    ("team THA Taiwan", "THA already stands for Thailand"),
+    ("match THA", "a match has two different teams, as in match THA MAS Final"),
+    ("match THA tha", "a match has two different teams, as in match THA MAS Final"),
+    ("match THA KOR", "no team line declares KOR"),
+    ("set two", "a set has a number, as in set 1"),
+    ("near KOR", `expected THA or MAS, but found "KOR"`),
+    ("mach THA MAS", "a line begins with team, match, set, near or a score"),
+  )
+  expect problems_in([opening + line]) == ["file1:6: {message}"]
+}
+
+expect problems_in(["set 1"]) == ["file1:1: set comes after a match line"]
+expect problems_in(["near THA"]) == ["file1:1: near comes after a match line"]
+
+test "each set has to say who is near, and forgetting it is one problem" {
+  expect problems_in([opening + "set 2\n0-0 {ace}1-0 {ace}"])
+    == ["file1:7: a rally needs a match line, a set line and then a near line above it"]
+}
+
+test "every wrong rally is reported, and so are the matches after a wrong heading" {
+  text = opening + "0-0 THA1\n1-0 {ace}2-0 THA1\nset x\n0-0 {ace}match THA MAS\nset y"
+  expect read_files([text]).problems.map(problem => problem.source.line_number) == [6, 8, 9, 12]
+}
+
+test "a set can't be counted twice" {
+  again = each(opening, "match MAS THA final\nset 1")
+  [problem] = read_files([opening, again]).problems else panic("expected one problem")
+  expect problem.message.starts_with("this set was already read at file1:4.")
+}
+
+test "the score may skip rallies that the scout missed, but can't go back" {
+  expect problems_in([opening + "0-0 {ace}4-2 {ace}"]).is_empty()
+  expect problems_in([opening + "3-1 {ace}{each("3-1", "1-4", "5-0")} {ace}"])
+    == ["file1:7: the score goes back: the rally before made it 4-1"]
+  expect problems_in([opening + "0-0 THA1 sl net > MAS\n1-0 {ace}"])
+    == ["file1:7: the score goes back: the rally before made it 0-1"]
+}
+
+const line_choices: List<Text> = [
+  "match THA MAS",
+  "match THA",
+  "set 1",
+  "set 2",
+  "near THA",
+  "near MAS",
+  "0-0 THA1 sl net > MAS",
+  "5-5 THA1 sl b5 > THA",
+  "# note",
+]
+
+test "no rally is left out without a problem being reported" (choices: List<u8>) {
+  lines = choices.map(choice => line_choices[choice % line_choices.size])
+  reader = read_files([opening + lines.join("\n")])
+  if reader.problems.is_empty() {
+    expect reader.tournament.rallies.size == lines.count(line => line.contains(">"))
+  }
+}
