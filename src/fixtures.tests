@@ -1,0 +1,39 @@
+// Tournaments for the tests.
+import ./play { Plays }
+import ./shorthand
+import ./tournament { Tournament }
+
+// THA plays both matches, is named second in one, and has each end in turn. Its instep serves land
+// on the same place as it sees the court, but for the one into the net.
+pub const two_matches = """
+  team THA Thailand
+  team MAS Malaysia
+  team KOR Korea
+
+  match THA MAS Group A
+  set 1
+  near THA
+  0-0 THA1 sl a6 > THA
+  1-0 THA1 sl a6, MAS2 rf b4, MAS2 fh a4, MAS3 ar c2 > MAS
+  1-1 MAS1 sd b3, THA2 rt b3, THA2 fq c3, THA3 as a5 > THA
+  set 2
+  near MAS
+  9-12 THA1 sl c1, MAS2 rf out > THA
+
+  match KOR THA Final
+  set 1
+  near KOR
+  3-8 THA4 sl c1, KOR2 rh b3, KOR3 at b4 > KOR
+  4-8 THA1 sl net > KOR
+  """
+
+pub fn read(text: Str) -> Tournament {
+  var reader = shorthand.Reader.new()
+  reader.add_file("cup.txt", text)
+  if reader.problems.first() is some(problem) { panic("{problem.describe()}") }
+  reader.tournament
+}
+
+pub fn plays(team: Str) -> Plays { play.plays_of(read(two_matches).rallies, team) }
+
+pub fn line_numbers(listed: Plays) -> List<Size> { listed.map(each => each.source.line_number) }

@@ -1,0 +1,85 @@
+// A rally from the chosen team's side. Everything that the coach sees is made from Plays, which
+// have no ends and none of the scout's squares.
+import ./court { Side, Zone }
+import ./tournament { Kind, Rally, Slot, Source, Touch }
+
+pub data Player { team: Text, shirt: Size }
+
+pub fn Player.title(self) -> Text { "{@team}{@shirt}" }
+
+// A touch, from the chosen team's side.
+pub data Shot { side: Side, player: Player, kind: Kind, zone: Zone }
+
+// The points are those before the serve.
+pub data Play {
+  opponent: Text,
+  match_title: Text,
+  set_number: Size,
+  our_points: Size,
+  their_points: Size,
+  shots: List<Shot>,
+  winner: Side,
+  source: Source,
+}
+
+// Returns none if the team wasn't in the rally's match.
+pub fn Play.of(rally: Rally, team: Str) -> Play? {
+  spec teams = rally.occasion.fixture
+  claim (result is not none) == (team == teams.first or team == teams.second)
+
+  // The opponent, the score and the winner don't depend on which team the match names first.
+  claim if result is some(play) {
+    (play.opponent, play.our_points, play.their_points)
+      == if team == teams.first {
+        (teams.second, rally.score.first, rally.score.second)
+      } else {
+        (teams.first, rally.score.second, rally.score.first)
+      }
+  }
+
+  claim if result is some(play) { (play.winner is :ours) == (teams.team(rally.winner) == team) }
+
+  // Every touch is kept, with its zone as the team saw it from the end that it had in this rally.
+  claim if result is some(play) {
+    play.shots.size == rally.touches.size and every at, touch in rally.touches {
+      play.shots[at].kind == touch.kind
+        and (play.shots[at].side is :ours) == (teams.team(touch.by) == team)
+        and play.shots[at].zone == touch.mark.seen_from(
+          if teams.team(rally.occasion.near) == team { :near } else { :far }
+        )
+    }
+  }
+
+  fixture = rally.occasion.fixture
+  us = try fixture.slot_of(team)
+  Play {
+    opponent: fixture.team(us.other()),
+    match_title: fixture.title,
+    set_number: rally.occasion.set_number,
+    our_points: rally.score.of(us),
+    their_points: rally.score.of(us.other()),
+    shots: rally.touches.map(touch => shot_of(touch, rally, us)),
+    winner: side_of(rally.winner, us),
+    source: rally.source,
+  }
+}
+
+fn side_of(slot: Slot, us: Slot) -> Side {
+  if slot == us { :ours } else { :theirs }
+}
+
+fn shot_of(touch: Touch, rally: Rally, us: Slot) -> Shot {
+  Shot {
+    side: side_of(touch.by, us),
+    player: Player { team: rally.occasion.fixture.team(touch.by), shirt: touch.shirt },
+    kind: touch.kind,
+    zone: touch.mark.seen_from(rally.occasion.end_of(us)),
+  }
+}
+
+// A play is in many lists at once, so the lists share it.
+pub type Plays = List<Frozen<Play>>
+
+pub fn plays_of(rallies: [Rally], team: Str) -> Plays {
+  rallies.filter_map(rally => Play.of(rally, team)).map(play => Frozen.of(play))
+}
