@@ -1,0 +1,111 @@
+// One step into the rallies: those that began with the same touches, split by what came next.
+import ./court { Side }
+import ./play { Play, Player, Plays, Shot }
+import ./tournament { Kind }
+
+// Something that a team tried. Without a player, it's that kind of touch by anyone on the side.
+pub data Choice { side: Side, kind: Kind, player: Player? = none }
+
+pub fn Choice.title(self) -> Text {
+  if @player is some(player) {
+    "{player.title()} {@kind.title}"
+  } else {
+    "{@side.title} {@kind.title}"
+  }
+}
+
+fn Choice.describes(self, shot: Shot) -> Bool {
+  @side == shot.side and @kind == shot.kind and (@player is none or @player == shot.player)
+}
+
+// What tells one branch from another.
+pub type Split = by_kind | by_player
+
+fn choice_of(shot: Shot, split: Split) -> Choice {
+  Choice {
+    side: shot.side,
+    kind: shot.kind,
+    player: if split is :by_player { shot.player } else { none },
+  }
+}
+
+// Whether the rally began with these choices.
+fn follows(play: Play, path: [Choice]) -> Bool {
+  claim result
+    == (path.size <= play.shots.size
+      and every at, choice in path { choice.describes(play.shots[at]) })
+
+  if play.shots.size < path.size { return false }
+  for at, choice in path {
+    if not choice.describes(play.shots[at]) { return false }
+  }
+
+  true
+}
+
+pub data Branch { choice: Choice, plays: Plays }
+
+// `plays` is every rally that came this far.
+pub data Step { plays: Plays, ended: Plays, branches: List<Branch> }
+
+pub fn wins(plays: Plays, side: Side) -> Size { plays.count(play => play.winner == side) }
+
+pub fn Step.at(plays: Plays, path: [Choice], split: Split) -> Step {
+  claim identical(result.plays, plays.filter(play => follows(play.value, path)))
+  claim identical(result.ended, result.plays.filter(play => play.shots.size == path.size))
+
+  // The rallies at a step are those that ended there plus those in its branches, and so are the
+  // points that we won.
+  claim result.plays.size == result.ended.size + result.branches.sum(branch => branch.plays.size)
+  claim wins(result.plays, :ours)
+    == wins(result.ended, :ours) + result.branches.sum(branch => wins(branch.plays, :ours))
+
+  // A branch has all of the step's rallies that went on by its choice, and no others.
+  claim every branch in result.branches {
+    identical(
+      branch.plays,
+      result.plays.filter(play => goes_on_by(play.value, path.size, branch.choice)),
+    )
+  }
+
+  here = plays.filter(play => follows(play.value, path))
+  var ended: Plays = [], groups = Map<Choice, Plays>()
+  for at, play in here {
+    invariant identical(ended, here[..at].filter(each => each.shots.size == path.size))
+    invariant at == ended.size + groups.entry_list().sum(entry => entry.value.size)
+    invariant here[..at].count(each => each.winner == :ours)
+      == wins(ended, :ours) + groups.entry_list().sum(entry => wins(entry.value, :ours))
+    invariant every choice, group in groups {
+      (choice.player is none) == (split is :by_kind)
+        and identical(group, here[..at].filter(each => goes_on_by(each.value, path.size, choice)))
+    }
+
+    invariant every each in here[..at] {
+      each.shots.size == path.size or groups.has(choice_of(each.shots[path.size], split))
+    }
+
+    if play.shots.get(path.size) is some(next) {
+      groups.get_or_insert(choice_of(next, split), []).push(play)
+    } else {
+      ended.push(play)
+    }
+  }
+
+  branches = groups.entry_list().map(entry => Branch { choice: entry.key, plays: entry.value })
+  Step { plays: here, ended, branches }
+}
+
+spec fn goes_on_by(play: Play, depth: Size, choice: Choice) -> Bool {
+  depth < play.shots.size and choice.describes(play.shots[depth])
+}
+
+// So opening a branch finds the rallies that were counted for it.
+pub proof fn opening_goes_one_touch_on(
+  play: Play,
+  path: [Choice],
+  choice: Choice,
+  opened: [Choice],
+) {
+  require opened == path + [choice]
+  claim follows(play, opened) == (follows(play, path) and goes_on_by(play, path.size, choice))
+}
