@@ -1,0 +1,69 @@
+// Where the coach is among one team's rallies. This module knows nothing about the screen.
+import ./filter { Filter }
+import ./play { Plays }
+import ./ranking { Minimum }
+import ./rows { Order, Row, Subject }
+import ./step { Choice, Split, Step }
+import ./tournament { Rally }
+
+pub const usual_minimum = 10
+
+// All that decides which rows are shown.
+pub data Query {
+  filter: Filter = Filter {},
+  path: List<Choice> = [],
+  split: Split = :by_kind,
+  order: Order = :most_tried,
+  minimum: Minimum = usual_minimum,
+}
+
+fn rows_for(plays: Plays, query: Query) -> List<Row> {
+  // The counts on the screen add up, in any order and under any filter.
+  claim result.size >= 1 and result[0].tally.seen == result[1..].sum(row => row.tally.seen)
+
+  here = Step.at(query.filter.apply(plays), query.path, query.split)
+  rows.of_step(here, query.path, query.minimum, query.order)
+}
+
+pub type Explorer {
+  pub readonly team: Text,
+  pub readonly plays: Plays,
+  pub readonly query: Query,
+  pub readonly rows: List<Row>,
+  pub readonly selected: Size = 0,
+}
+  // The rows are kept so that drawing is quick, and they're never out of date.
+  claim identical(@rows, rows_for(@plays, @query))
+
+pub fn Explorer.new(rallies: [Rally], team: Str, take query: Query = Query {}) -> Explorer {
+  plays = play.plays_of(rallies, team)
+  Explorer { team, rows: rows_for(plays, query), plays, query }
+}
+
+pub fn Explorer.selected_row(self) -> read Row { @rows[@selected] }
+
+pub fn Explorer.select(edit self, row: Size) {
+  require row < @rows.size
+
+  @selected = row
+}
+
+// The selection stays on what it was on, if that still has a row.
+pub fn Explorer.ask(edit self, take query: Query) { @show(query, @selected_row().subject) }
+
+pub fn Explorer.open(edit self, choice: Choice) {
+  @show(Query { ..@query, path: @query.path + [choice] }, :whole_step)
+}
+
+// Goes back one touch, and selects the branch that was open.
+pub fn Explorer.go_back(edit self) {
+  var query = copy @query
+  left = query.path.pop() else return
+  @show(query, :branch(left))
+}
+
+fn Explorer.show(edit self, take query: Query, subject: Subject) {
+  @rows = rows_for(@plays, query)
+  @query = query
+  @selected = @rows.find_where(row => row.subject == subject) else 0
+}

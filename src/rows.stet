@@ -1,0 +1,82 @@
+// A step as the coach reads it: a row for all of its rallies, one for those that ended there, and
+// one for each branch.
+import ./court { Side }
+import ./play { Plays }
+import ./ranking { Minimum, Rank, Tally }
+import ./step { Branch, Choice, Step }
+
+pub type Subject = whole_step | ended | branch(Choice)
+
+pub data Row {
+  subject: Subject,
+  plays: Plays,
+  // The position in each play of the touch that this row is about.
+  touch_at: Size,
+  tally: Tally,
+  rank: Rank? = none,
+}
+
+pub table Order | title: Str {
+  most_tried    | "most tried first"
+  best_first    | "best first"
+}
+
+pub fn of_step(here: Step, path: [Choice], minimum: Minimum, order: Order) -> List<Row> {
+  // The first row counts the step's rallies, and the others count its parts.
+  claim result.size >= 1 and result[0].tally.seen == here.plays.size
+  claim result[1..].sum(row => row.tally.seen)
+    == here.ended.size + here.branches.sum(branch => branch.plays.size)
+
+  // Before any touch is opened, the step is about the serves, and its wins are ours.
+  side: Side = path.last()?.side else :ours
+  touch_at = max(path.size - 1, 0)
+  var rows: List<Row> = [
+    Row { subject: :whole_step, plays: here.plays, touch_at, tally: tally_of(here.plays, side) },
+  ]
+  if not path.is_empty() or not here.ended.is_empty() {
+    rows.push(Row {
+      subject: :ended,
+      plays: here.ended,
+      touch_at,
+      tally: tally_of(here.ended, side),
+    })
+  }
+
+  rows + branch_rows(here.branches, path.size, minimum, order)
+}
+
+fn tally_of(plays: Plays, side: Side) -> Tally {
+  Tally { side, seen: plays.size, won: step.wins(plays, side) }
+}
+
+fn branch_rows(branches: [Branch], touch_at: Size, minimum: Minimum, order: Order) -> List<Row> {
+  claim result.sum(row => row.tally.seen) == branches.sum(branch => branch.plays.size)
+
+  var rows = branches.map(branch => Row {
+    subject: :branch(branch.choice),
+    plays: branch.plays,
+    touch_at,
+    tally: tally_of(branch.plays, branch.choice.side),
+  })
+
+  tallies = rows.map(row => row.tally)
+  for edit row in rows { row.rank = ranking.rank(row.tally, tallies, minimum) }
+
+  rows.sort_by(
+    row => (
+      Int(row.tally.side),
+      if order is :best_first { sort_place(row.rank) } else { 0 },
+      -row.tally.seen,
+    )
+  )
+  rows
+}
+
+// Rare choices come after the ranking, whatever their luck.
+fn sort_place(rank: Rank?) -> Int {
+  match rank {
+    some(:best) | some(:unrivaled) => 1
+    some(:middle(place)) | some(:worst(place)) => place
+    some(:too_rare) | none => Int.max_value()
+  }
+}
