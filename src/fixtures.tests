@@ -37,3 +37,5 @@ pub fn read(text: Str) -> Tournament {
 pub fn plays(team: Str) -> Plays { play.plays_of(read(two_matches).rallies, team) }
 
 pub fn line_numbers(listed: Plays) -> List<Size> { listed.map(each => each.source.line_number) }
+
+pub const sample: Str = embed "../sample/cup.txt"

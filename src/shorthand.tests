@@ -1,3 +1,5 @@
+import ./fixtures
+
 const teams = "team THA Thailand\nteam MAS Malaysia\n"
 
 // Five lines, after which a rally may come.
@@ -102,4 +104,8 @@ test "no rally is left out without a problem being reported" (choices: List<u8>)
   if reader.problems.is_empty() {
     expect reader.tournament.rallies.size == lines.count(line => line.contains(">"))
   }
+}
+
+test "the sample tournament reads without a problem" {
+  expect fixtures.read(fixtures.sample).rallies.size == 332
 }
