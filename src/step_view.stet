@@ -1,0 +1,86 @@
+// The screen for one step: a table of what came next, and its keys.
+import extra/term_ui as ui
+import extra/tui { Style }
+import ./app { App }
+import ./explorer { Explorer, Query }
+import ./ranking { Rank }
+import ./rows { Row }
+
+const columns = [
+  ui.TableColumn { title: "Touch" },
+  ui.TableColumn { title: "Rallies", width: :fixed(7), align: :right },
+  ui.TableColumn { title: "Won", width: :fixed(6), align: :right },
+  ui.TableColumn { title: "Rate", width: :fixed(4), align: :right },
+  ui.TableColumn { title: "Rank", width: :fixed(8) },
+]
+
+pub fn show(edit app: App) {
+  ui.panel("What came next", width: :fill, height: :fill, () => {
+    branch_table(edit app.explorer)
+    ui.label("Won: by the team that made the touch.", style: ui.theme().muted)
+    ui.label("Too few: under {app.explorer.query.minimum} rallies.", style: ui.theme().muted)
+  })
+
+  if ui.is_pressed(:enter, help: "open") or ui.is_pressed(:right) { app.open_selected() }
+  if is_back_pressed() { app.explorer.go_back() }
+}
+
+pub fn is_back_pressed() -> Bool {
+  ui.is_pressed(:left, help: "back") or ui.is_pressed(:escape) or ui.is_pressed(:backspace)
+}
+
+fn branch_table(edit explorer: Explorer) {
+  selected = ui.table_list("rows", columns, explorer.rows.size, explorer.selected, (at, column) => {
+    row = explorer.rows[at]
+    ui.label(
+      cell_text(row, column, explorer.query),
+      style: row_style(row),
+      align: columns[column].align,
+    )
+  })
+
+  explorer.select(selected)
+}
+
+fn cell_text(row: Row, column: Size, query: Query) -> Text {
+  match column {
+    // The parts are indented under the step that they add up to.
+    0 => if row.subject is :whole_step { row_title(row, query) } else { " {row_title(row, query)}" }
+    1 => "{row.tally.seen}"
+    2 => "{row.tally.won}"
+    3 => if row.tally.percent(query.minimum) is some(percent) { "{percent}%" } else { "" }
+    else => if row.rank is some(rank) { rank_text(rank) } else { "" }
+  }
+}
+
+pub fn row_title(row: Row, query: Query) -> Text {
+  match row.subject {
+    :whole_step => if query.path.last() is some(choice) {
+      choice.title()
+    } else {
+      "All our rallies"
+    }
+    :ended => "Ended here"
+    :branch(choice) => choice.title()
+  }
+}
+
+fn rank_text(rank: Rank) -> Text {
+  match rank {
+    :too_rare => "too few"
+    :unrivaled => "-"
+    :best => "1 best"
+    :middle(place) => "{place}"
+    :worst(place) => "{place} worst"
+  }
+}
+
+fn row_style(row: Row) -> Style {
+  match row.rank {
+    none => Style { bold: row.subject is :whole_step }
+    some(:too_rare) => Style { dim: true }
+    some(:best) => Style { color: :green }
+    some(:worst(_)) => Style { color: :red }
+    some(:unrivaled) | some(:middle(_)) => Style {}
+  }
+}
