@@ -1,6 +1,6 @@
 // A step as the coach reads it: a row for all of its rallies, one for those that ended there, and
 // one for each branch.
-import ./court { Side }
+import ./court { Side, Zone }
 import ./play { Plays }
 import ./ranking { Minimum, Rank, Tally }
 import ./step { Branch, Choice, Step }
@@ -14,6 +14,17 @@ pub data Row {
   touch_at: Size,
   tally: Tally,
   rank: Rank? = none,
+}
+
+// How many of the row's touches landed in each zone.
+pub fn Row.landings(self) -> Map<Zone, Size> {
+  claim every zone: Zone {
+    (result.get(zone) else 0) == @plays.count(play => play.shots.get(@touch_at)?.zone == zone)
+  }
+
+  var counts = Map<Zone, Size>()
+  for play in @plays { counts.get_or_insert(play.shots[@touch_at].zone, 0) += 1 }
+  counts
 }
 
 pub table Order | title: Str {

@@ -2,6 +2,7 @@
 import extra/term_ui as ui
 import extra/tui { Style }
 import ./app { App }
+import ./court_view
 import ./explorer { Explorer, Query }
 import ./ranking { Rank }
 import ./rows { Row }
@@ -15,10 +16,15 @@ const columns = [
 ]
 
 pub fn show(edit app: App) {
-  ui.panel("What came next", width: :fill, height: :fill, () => {
-    branch_table(edit app.explorer)
-    ui.label("Won: by the team that made the touch.", style: ui.theme().muted)
-    ui.label("Too few: under {app.explorer.query.minimum} rallies.", style: ui.theme().muted)
+  ui.row(height: :fill, gap: 1, () => {
+    ui.panel("What came next", width: :fill, height: :fill, () => {
+      branch_table(edit app.explorer)
+      ui.label("Won: by the team that made the touch.", style: ui.theme().muted)
+      ui.label("Too few: under {app.explorer.query.minimum} rallies.", style: ui.theme().muted)
+    })
+
+    row = app.explorer.selected_row()
+    court_view.show(court_title(row, app.explorer.query), row.landings())
   })
 
   if ui.is_pressed(:enter, help: "open") or ui.is_pressed(:right) { app.open_selected() }
@@ -63,6 +69,12 @@ pub fn row_title(row: Row, query: Query) -> Text {
     :ended => "Ended here"
     :branch(choice) => choice.title()
   }
+}
+
+// The rallies that ended at a step have no next touch, so their court shows the step's own.
+fn court_title(row: Row, query: Query) -> Text {
+  if row.subject is :whole_step and query.path.is_empty() { return "Both teams' serves" }
+  if row.subject is :ended { "The last touch" } else { row_title(row, query) }
 }
 
 fn rank_text(rank: Rank) -> Text {

@@ -71,3 +71,13 @@ test "a long trail keeps its latest touches" {
   expect trail(path, 34) == "Start › Our drop serve › Their tap"
   expect trail(path, 33) == "… › Their tap"
 }
+
+test "the court shows where the selected row's touches landed, from either end" {
+  serves = screen_after([down])
+  expect serves.contains("│███4███ · · │") and serves.contains("net 1 out 0")
+  expect screen_after([down, enter]).contains("│███4███ · · │")
+
+  ended = screen_after([down, enter, down])
+  expect ended.contains("│███1███ · · │") and ended.contains("net 1 out 0")
+  expect screen_after([down, enter, down, down]).contains("net 0 out 1")
+}

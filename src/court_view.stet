@@ -1,0 +1,73 @@
+// A small court, shaded by where the ball landed. The chosen team's half is always at the bottom.
+import extra/term_ui as ui
+import extra/tui { Frame, Style }
+import ./court { Depth, Lane, Side, Zone }
+
+const cell_width = 7
+const inner_width = 3 * cell_width
+
+// The title, two back lines, the net, and the counts for the net and out.
+const rows_around_cells = 5
+
+const their_rows: [Depth; 3] = [:back, :middle, :front]
+const our_rows: [Depth; 3] = [:front, :middle, :back]
+
+// The shades are characters, so that they show without color too.
+const shades: [Str; 5] = [" ", "░", "▒", "▓", "█"]
+
+pub fn show(title: Str, counts: Map<Zone, Size>) {
+  ui.canvas(width: :fixed(inner_width + 2), (edit frame) => draw(edit frame, title, counts))
+}
+
+fn draw(edit frame: Frame, title: Str, counts: Map<Zone, Size>) {
+  cell_height = if frame.rows >= rows_around_cells + 12 { 2 } else { 1 }
+  net_row = 2 + 3 * cell_height
+  bottom_row = net_row + 1 + 3 * cell_height
+
+  frame.put(0, 0, centered(title, inner_width + 2, " "), Style { bold: true })
+  frame.put(0, 1, "┌{centered(" their end ", inner_width, "─")}┐", Style {})
+  draw_half(edit frame, 2, cell_height, :theirs, counts)
+  frame.put(0, net_row, "╞{"═".repeat(inner_width)}╡", Style {})
+  draw_half(edit frame, net_row + 1, cell_height, :ours, counts)
+  frame.put(0, bottom_row, "└{centered(" our end ", inner_width, "─")}┘", Style {})
+
+  misses = "net {counts.get(:net) else 0}   out {counts.get(:out) else 0}"
+  frame.put(0, bottom_row + 1, centered(misses, inner_width + 2, " "), Style {})
+}
+
+fn draw_half(edit frame: Frame, top: Int, cell_height: Int, half: Side, counts: Map<Zone, Size>) {
+  most = busiest(counts)
+  for depth_at, depth in if half is :ours { our_rows } else { their_rows } {
+    for line in 0..cell_height {
+      row = top + depth_at * cell_height + line
+      frame.put(0, row, "│{" ".repeat(inner_width)}│", Style {})
+      for lane_at, lane in Lane.all {
+        count = counts.get(:inside(half, depth, lane)) else 0
+        left = 1 + lane_at * cell_width
+        frame.put(left, row, shade(count, most).repeat(cell_width), Style { color: :yellow })
+        if line == 0 { draw_count(edit frame, left, row, count) }
+      }
+    }
+  }
+}
+
+fn draw_count(edit frame: Frame, left: Int, row: Int, count: Size) {
+  text: Text = if count == 0 { "·" } else { "{count}" }
+  style = Style { bold: count > 0, dim: count == 0 }
+  frame.put(left + (cell_width - text.char_count()) / 2, row, text, style)
+}
+
+// The most balls that landed in any one zone inside the lines.
+fn busiest(counts: Map<Zone, Size>) -> Size {
+  counts.filter_map((zone, count) => if zone is :inside(..) { count } else { none }).max() else 0
+}
+
+// This rounds up, so a zone is only blank if nothing landed there.
+fn shade(count: Size, most: Size) -> Str {
+  if count == 0 { shades[0] } else { shades[(count * (shades.size - 1)).ceil_div(most)] }
+}
+
+fn centered(text: Str, width: Size, fill: Str) -> Text {
+  room = max(width - tui.display_width(text), 0)
+  "{fill.repeat(room / 2)}{text}{fill.repeat(room - room / 2)}"
+}
