@@ -1,8 +1,10 @@
 // The state of the interface, and what the coach can do to it.
 import ./explorer { Explorer, Query }
+import ./filter { Filter }
+import ./menu { Action, Menu }
 import ./tournament { Tournament }
 
-pub data App { tournament: Tournament, explorer: Explorer }
+pub data App { tournament: Tournament, explorer: Explorer, menu: Menu? = none }
 
 pub fn App.new(take tournament: Tournament, team: Str, query: Query = Query {}) -> App {
   App { explorer: Explorer.new(tournament.rallies, team, query), tournament }
@@ -14,4 +16,19 @@ pub fn App.name_of(self, team: Str) -> Str {
 
 pub fn App.open_selected(edit self) {
   if @explorer.selected_row().subject is :branch(choice) { @explorer.open(choice) }
+}
+
+pub fn App.pick(edit self, action: Action) {
+  @menu = none
+  match action {
+    :apply(filter) => @explorer.ask(Query { ..@explorer.query, filter })
+    :take_side(team) => if team != @explorer.team { @take_side(team) }
+  }
+}
+
+// The open touches and the opponent only made sense from the other team's side.
+fn App.take_side(edit self, team: Str) {
+  filter = Filter { ..@explorer.query.filter, opponent: none }
+  query = Query { ..@explorer.query, filter, path: [] }
+  @explorer = Explorer.new(@tournament.rallies, team, query)
 }

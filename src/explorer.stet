@@ -48,6 +48,11 @@ pub fn Explorer.select(edit self, row: Size) {
   @selected = row
 }
 
+// How many rallies this step would have under another filter.
+pub fn Explorer.count_under(self, filter: Filter) -> Size {
+  @plays.count(play => filter.keeps(play.value) and step.follows(play.value, @query.path))
+}
+
 // The selection stays on what it was on, if that still has a row.
 pub fn Explorer.ask(edit self, take query: Query) { @show(query, @selected_row().subject) }
 

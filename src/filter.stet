@@ -43,6 +43,10 @@ pub fn Filter.keeps(self, play: Play) -> Bool {
     and @standing.fits(play.our_points - play.their_points)
 }
 
+pub fn Filter.part_of_set(self) -> Text {
+  if @from_points == 0 { "whole sets" } else { "from {@from_points.with_noun("point", "points")}" }
+}
+
 pub fn Filter.apply(self, plays: Plays) -> Plays { plays.filter(play => @keeps(play.value)) }
 
 pub proof fn no_filter_hides_nothing(play: Play) { claim Filter {}.keeps(play) }

@@ -30,7 +30,7 @@ fn choice_of(shot: Shot, split: Split) -> Choice {
 }
 
 // Whether the rally began with these choices.
-fn follows(play: Play, path: [Choice]) -> Bool {
+pub fn follows(play: Play, path: [Choice]) -> Bool {
   claim result
     == (path.size <= play.shots.size
       and every at, choice in path { choice.describes(play.shots[at]) })

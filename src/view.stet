@@ -2,6 +2,7 @@
 import extra/term_ui as ui
 import extra/tui { Style }
 import ./app { App }
+import ./menu_view
 import ./step { Choice }
 import ./step_view
 
@@ -12,11 +13,18 @@ pub fn show(edit app: App) {
   })
 
   step_view.show(edit app)
+  menu_view.keys(edit app)
   if ui.is_pressed(:char('q'), help: "quit") { ui.quit() }
   ui.key_help()
+  menu_view.show(edit app)
 }
 
-fn scope(app: App) -> Text { app.name_of(app.explorer.team) }
+fn scope(app: App) -> Text {
+  filter = app.explorer.query.filter
+  opponent = if filter.opponent is some(code) { app.name_of(code) } else { "all opponents" }
+  teams = "{app.name_of(app.explorer.team)} against {opponent}"
+  "{teams} · {filter.standing.title} · {filter.part_of_set()}"
+}
 
 // The touches that are open. If they don't fit, the earliest are left out.
 fn trail(path: [Choice], columns: Int) -> Text {

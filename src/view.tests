@@ -81,3 +81,44 @@ test "the court shows where the selected row's touches landed, from either end" 
   expect ended.contains("│███1███ · · │") and ended.contains("net 1 out 0")
   expect screen_after([down, enter, down, down]).contains("net 0 out 1")
 }
+
+test "the opponents on offer are those that the team met, with their rallies at this step" {
+  menu = screen_after([down, enter, "o"])
+  expect menu.contains("all opponents 5")
+  expect menu.contains("Malaysia 3") and menu.contains("Korea 2")
+  expect not screen_after(["t", down, enter, "o"]).contains("Korea")
+}
+
+test "an opponent filters the step that's open" {
+  keys = [down, enter, "o", down, down, enter]
+  expect screen_after(keys).starts_with("Thailand against Korea · any score · whole sets\n")
+  expect table_after(keys)
+    == ["Our instep serve 2 0", "Ended here 1 0", "Their head reception 1 1 too few"]
+}
+
+test "the score filters add to each other" {
+  ahead = ["s", down, enter]
+  expect table_after(ahead)[0] == "All our rallies 3 0"
+
+  late = ahead[..] + ["l", down, down, enter]
+  expect screen_after(late).contains("· ahead · from 8 points\n")
+  expect table_after(late)[0] == "All our rallies 2 0"
+}
+
+test "a filter that leaves nothing shows an empty step" {
+  expect table_after([down, down, enter, "o", down, down, enter])
+    == ["Their drop serve 0 0", "Ended here 0 0"]
+}
+
+test "leaving a menu changes nothing" {
+  expect screen_after([down, enter, each("t", "o", "s", "l"), down, left])
+    == screen_after([down, enter])
+}
+
+test "another team starts again from the serves, with the court turned round" {
+  keys = [down, enter, "o", down, enter, "t", down, enter]
+  expect screen_after(keys).starts_with("Malaysia against all opponents")
+  expect table_after(keys)
+    == ["All our rallies 4 1", "Our drop serve 1 0 too few", "Their instep serve 3 2 too few"]
+  expect screen_after(keys + [down, down]).contains("│ · · ███3███│")
+}
