@@ -4,7 +4,15 @@ import ./filter { Filter }
 import ./menu { Action, Menu }
 import ./tournament { Tournament }
 
-pub data App { tournament: Tournament, explorer: Explorer, menu: Menu? = none }
+// The last two show the rallies of the explorer's selected row.
+pub type Screen = branches | rallies(selected: Size) | replay(rally: Size, touch: Size)
+
+pub data App {
+  tournament: Tournament,
+  explorer: Explorer,
+  screen: Screen = :branches,
+  menu: Menu? = none,
+}
 
 pub fn App.new(take tournament: Tournament, team: Str, query: Query = Query {}) -> App {
   App { explorer: Explorer.new(tournament.rallies, team, query), tournament }
@@ -14,9 +22,15 @@ pub fn App.name_of(self, team: Str) -> Str {
   @tournament.team_names.get(team) else panic("every team is declared")
 }
 
+// A row that isn't a branch has no next step, so it opens on to its rallies.
 pub fn App.open_selected(edit self) {
-  if @explorer.selected_row().subject is :branch(choice) { @explorer.open(choice) }
+  match @explorer.selected_row().subject {
+    :branch(choice) => @explorer.open(choice)
+    :whole_step | :ended => @list_rallies()
+  }
 }
+
+pub fn App.list_rallies(edit self) { @screen = :rallies(0) }
 
 pub fn App.pick(edit self, action: Action) {
   @menu = none

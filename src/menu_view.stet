@@ -1,8 +1,8 @@
 // The keys that open the menus, and the menu that's open.
 import extra/term_ui as ui
 import ./app { App }
+import ./keys { is_back_pressed }
 import ./menu { Menu }
-import ./step_view { is_back_pressed }
 
 const columns = [
   ui.TableColumn { title: "" },
@@ -11,7 +11,7 @@ const columns = [
 
 const max_rows = 14
 
-pub fn keys(edit app: App) {
+pub fn shortcuts(edit app: App) {
   if ui.is_pressed(:char('t'), help: "team") {
     app.menu = menu.teams(app.tournament, app.explorer.team)
   }

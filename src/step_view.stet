@@ -4,6 +4,7 @@ import extra/tui { Style }
 import ./app { App }
 import ./court_view
 import ./explorer { Explorer, Query }
+import ./keys { is_back_pressed, is_open_pressed }
 import ./ranking { Rank }
 import ./rows { Row }
 
@@ -27,12 +28,9 @@ pub fn show(edit app: App) {
     court_view.show(court_title(row, app.explorer.query), row.landings())
   })
 
-  if ui.is_pressed(:enter, help: "open") or ui.is_pressed(:right) { app.open_selected() }
+  if is_open_pressed() { app.open_selected() }
   if is_back_pressed() { app.explorer.go_back() }
-}
-
-pub fn is_back_pressed() -> Bool {
-  ui.is_pressed(:left, help: "back") or ui.is_pressed(:escape) or ui.is_pressed(:backspace)
+  if ui.is_pressed(:char('r'), help: "rallies") { app.list_rallies() }
 }
 
 fn branch_table(edit explorer: Explorer) {

@@ -3,6 +3,7 @@ import extra/term_ui as ui
 import extra/tui { Style }
 import ./app { App }
 import ./menu_view
+import ./rally_view
 import ./step { Choice }
 import ./step_view
 
@@ -12,8 +13,15 @@ pub fn show(edit app: App) {
     ui.label(" {trail(app.explorer.query.path, columns - 1)}")
   })
 
-  step_view.show(edit app)
-  menu_view.keys(edit app)
+  match app.screen {
+    :branches => {
+      step_view.show(edit app)
+      menu_view.shortcuts(edit app)
+    }
+    :rallies(selected) => app.screen = rally_view.list(app, selected)
+    :replay(rally, touch) => app.screen = rally_view.replay(app, rally, touch)
+  }
+
   if ui.is_pressed(:char('q'), help: "quit") { ui.quit() }
   ui.key_help()
   menu_view.show(edit app)
