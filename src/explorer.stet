@@ -56,6 +56,21 @@ pub fn Explorer.count_under(self, filter: Filter) -> Size {
 // The selection stays on what it was on, if that still has a row.
 pub fn Explorer.ask(edit self, take query: Query) { @show(query, @selected_row().subject) }
 
+pub fn Explorer.toggle_split(edit self) {
+  @ask(Query { ..@query, split: if @query.split is :by_kind { :by_player } else { :by_kind } })
+}
+
+pub fn Explorer.toggle_order(edit self) {
+  @ask(Query {
+    ..@query,
+    order: if @query.order is :most_tried { :best_first } else { :most_tried },
+  })
+}
+
+pub fn Explorer.change_minimum(edit self, change: i8) {
+  if Minimum.of(@query.minimum + change) is some(minimum) { @ask(Query { ..@query, minimum }) }
+}
+
 pub fn Explorer.open(edit self, choice: Choice) {
   @show(Query { ..@query, path: @query.path + [choice] }, :whole_step)
 }

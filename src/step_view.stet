@@ -17,11 +17,13 @@ const columns = [
 ]
 
 pub fn show(edit app: App) {
+  title = "What came next, {app.explorer.query.order.title}"
+  minimum = app.explorer.query.minimum.with_noun("rally", "rallies")
   ui.row(height: :fill, gap: 1, () => {
-    ui.panel("What came next", width: :fill, height: :fill, () => {
+    ui.panel(title, width: :fill, height: :fill, () => {
       branch_table(edit app.explorer)
       ui.label("Won: by the team that made the touch.", style: ui.theme().muted)
-      ui.label("Too few: under {app.explorer.query.minimum} rallies.", style: ui.theme().muted)
+      ui.label("Too few: under {minimum}. + and - change that.", style: ui.theme().muted)
     })
 
     row = app.explorer.selected_row()
@@ -31,6 +33,10 @@ pub fn show(edit app: App) {
   if is_open_pressed() { app.open_selected() }
   if is_back_pressed() { app.explorer.go_back() }
   if ui.is_pressed(:char('r'), help: "rallies") { app.list_rallies() }
+  if ui.is_pressed(:char('b'), help: "best first") { app.explorer.toggle_order() }
+  if ui.is_pressed(:char('p'), help: "by player") { app.explorer.toggle_split() }
+  if ui.is_pressed(:char('+')) or ui.is_pressed(:char('=')) { app.explorer.change_minimum(1) }
+  if ui.is_pressed(:char('-')) { app.explorer.change_minimum(-1) }
 }
 
 fn branch_table(edit explorer: Explorer) {

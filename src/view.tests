@@ -162,3 +162,50 @@ test "going back from a rally finds everything as it was" {
 test "a row with no rallies has an empty list" {
   expect screen_after([down, down, enter, down, enter, enter]).contains("Ended here: 0 rallies")
 }
+
+test "b puts each side's best first, and its rare choices last" {
+  expect table_after(["b"], fixtures.sample)[1..5] == [
+    "Our instep serve 76 41 54% 1 best",
+    "Our drop serve 23 10 43% 2",
+    "Our inside serve 28 12 43% 3 worst",
+    "Our sole serve 1 1 too few",
+  ]
+  expect screen_after(["bb"], fixtures.sample) == screen_after([], fixtures.sample)
+}
+
+test "p tells players apart, and a player's branch can be opened" {
+  expect table_after(["p"])[1..3]
+    == ["THA1 instep serve 4 2 too few", "THA4 instep serve 1 0 too few"]
+  expect table_after(["p", down, down, enter, "p"])
+    == ["THA4 instep serve 1 0", "Ended here 0 0", "Their head reception 1 1 too few"]
+}
+
+test "+ and - move the line for too few, which stops at one rally" {
+  expect table_after(["--"], fixtures.sample).has("Their sole serve 8 4 50% 2")
+  expect table_after(["--+"], fixtures.sample).has("Their sole serve 8 4 too few")
+  expect screen_after(["-".repeat(20)]).contains("under 1 rally.")
+}
+
+test "the step's screen lists all of its keys" {
+  expect screen_after([])
+    .contains(each("r rallies", "p by player", "s score", "l late points", "q quit"))
+}
+
+test "whatever is pressed, the rows add up and the screen can be drawn" (
+  choices: List<u8>,
+  columns: u8,
+  rows: u8,
+) {
+  var app = App.new(fixtures.read(fixtures.two_matches), "THA")
+  var session = ui.Session.new((Int(columns % 100), Int(rows % 30)))
+  _ = render(edit session, edit app)
+  for choice in choices {
+    events = session.active_events()
+    session.send_event(events[choice % events.size])
+    _ = render(edit session, edit app)
+
+    shown = app.explorer.rows
+    parts = shown[1..].flat_map(row => fixtures.line_numbers(row.plays))
+    expect parts.sorted() == fixtures.line_numbers(shown[0].plays)
+  }
+}
