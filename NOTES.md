@@ -13,3 +13,17 @@
 4. A choice that's seen too rarely shows its counts, is never called best or worst, and doesn't change the rank of any other.
 5. A filter keeps all of my team's rallies that fit it and no others, with the score read from my team's side.
 6. A line of shorthand that can't be right is reported with its file and line. It's never skipped or guessed at.
+
+## Other rules
+- A serve into the server's own half is a mistake in the file, since it's how a forgotten change of ends shows. A serve that doesn't cross is written `net` or `out`.
+- The touch after one that lands on a square has to be by that half's team. Either team may play a ball from `net` or `out`.
+- The winner is taken as written, and the number of touches isn't checked, since a fault can end any rally.
+- A score may jump forward where the scout missed rallies, but can't go back. Sets may be of any length.
+- The same set of the same match, known by its teams and title, can only be loaded once.
+- Teams that one file declares are known in the files after it. Codes and keywords may be in either case.
+- After a wrong heading, nothing more is reported until the next `match` or `team` line.
+- Ranks compare exact shares, so two choices with the same rounded rate may have different ranks. Equal shares have the same rank. If a team's ranked choices are all equal, or there's only one, the rank is a dash.
+- The step's own row and "Ended here" have no rank, and no rate if they're too rare. On the first screen, the top row's wins are the chosen team's.
+- The court's shades are relative to its busiest zone inside the lines.
+- A filter keeps the open touches, even if no rally is left. Picking another team closes them and clears the opponent.
+- The program exits with 1 if it can't use its files, its team or the terminal, and with 2 for a wrong command line.

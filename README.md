@@ -2,6 +2,48 @@
 
 Opens a sepak takraw tournament's rallies one touch at a time, showing what teams tried next and how often it won the point. It's a full-screen terminal program, written in Stet.
 
+    stet build
+    tmp/main sample/cup.txt
+    tmp/main --team MAS --min 5 sample/cup.txt
+
+Give it one file or several. It wants a terminal of 80 by 24 or more.
+
+## Exploring
+```
+ Thailand against all opponents · any score · whole sets
+ Start › Our instep serve
+╭ What came next, most tried first ────────────────────╮    Our instep serve
+│Touch                    Rallies    Won Rate Rank     │ ┌───── their end ─────┐
+│Our instep serve              76     41  54%          │ │██29███▒▒▒9▒▒▒▒▒12▒▒▒│
+│ Ended here                   24     14  58%          │ │▒▒▒8▒▒▒░░░3░░░░░░5░░░│
+│ Their foot reception         21     13  62% 1 best   │ │   ·      ·      ·   │
+│ Their head reception         12      5  42% 3 worst  │ ╞═════════════════════╡
+│ Their thigh reception        11      5  45% 2        │ │   ·      ·      ·   │
+│ Their chest reception         8      2      too few  │ │   ·      ·      ·   │
+│                                                      │ │   ·      ·      ·   │
+│                                                      │ └────── our end ──────┘
+│                                                      │      net 8   out 2
+│Won: by the team that made the touch.                 │
+│Too few: under 10 rallies. + and - change that.       │
+╰──────────────────────────────────────────────────────╯
+```
+The first row is the step that's open, and the rows under it add up to it. Won and Rate belong to the team that made the touch. Each team's choices are ranked apart, and one that was seen in fewer than 10 rallies has only its counts. The court shows where the selected row's touches landed. Our half is always at the bottom, and left and right are ours in both halves.
+
+| Key | What it does |
+|-|-|
+| Up, Down | selects a row |
+| Enter or Right | opens a branch, or the rallies of another row, or one rally touch by touch |
+| Left, Esc or Backspace | goes back |
+| `r` | lists the selected row's rallies |
+| `t` | picks the team whose side you take |
+| `o` | filters by opponent |
+| `s` | filters by score: ahead, level, behind or within 2 points |
+| `l` | keeps the late points, from when either team has a number that you pick |
+| `b` | sorts from best to worst, or by how often each was tried |
+| `p` | splits the branches by player, or joins them again |
+| `+`, `-` | changes how many rallies a choice needs to be ranked |
+| `q` | quits |
+
 ## The scout's shorthand
 sample/cup.txt is a whole made-up tournament. A file looks like this:
 
@@ -34,3 +76,14 @@ The scout sits behind one end, and always names squares as he sees them. A ball 
     a3 b3 c3
     a2 b2 c2
     a1 b1 c1    near end, with the scout behind it
+
+If any line is wrong, the program lists the mistakes with their files and lines, and doesn't start.
+
+## What's proved
+- The rallies at a step equal those that ended there plus those in its branches, and so do the points that our team won. The table's Rallies column adds up in the same way, under any filter and in either order.
+- A branch has just the rallies that opening it finds, and the table's rows are never out of date.
+- Each touch's zone is the one that the chosen team saw from its end in that rally. The same shot from the other end gets the same zone, and different squares never share one. The count for each zone is the number of the row's touches that landed there.
+- A choice has no rate or rank exactly when it's seen too rarely, and leaving out the rare choices changes no other's rank. Best means that no ranked choice of that team won a larger share and some won a smaller one, and worst is the reverse.
+- The score, the winner and the opponent are read from the chosen team's side, and a filter accepts a rally exactly when they fit it.
+
+Only tested: reading the shorthand, gathering the team's rallies and passing them through the filter, giving each row its wins, its rank and its touch, the order of the rows, the menus, the keys and all drawing, including which way up the court is. A script runs the built program on 100,000 rallies.
