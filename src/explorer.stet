@@ -68,7 +68,8 @@ pub fn Explorer.toggle_order(edit self) {
 }
 
 pub fn Explorer.change_minimum(edit self, change: i8) {
-  if Minimum.of(@query.minimum + change) is some(minimum) { @ask(Query { ..@query, minimum }) }
+  changed = @query.minimum.checked_add(change) else return
+  if Minimum.of(changed) is some(minimum) { @ask(Query { ..@query, minimum }) }
 }
 
 pub fn Explorer.open(edit self, choice: Choice) {

@@ -2,7 +2,7 @@
 import ./court { Side }
 
 // The fewest rallies that a choice needs before it's judged.
-pub type Minimum = Size where it >= 1
+pub type Minimum = Int where it >= 1
 
 // How a choice went for the side that tried it.
 pub data Tally { side: Side, seen: Size, won: Size } where won <= seen
