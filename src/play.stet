@@ -39,10 +39,20 @@ pub fn Play.of(rally: Rally, team: Str) -> Play? {
 
   claim if result is some(play) { (play.winner is :ours) == (teams.team(rally.winner) == team) }
 
-  // Every touch is kept, with its zone as the team saw it from the end that it had in this rally.
+  // It leads back to the original rally.
+  claim if result is some(play) {
+    play.match_title == teams.title
+      and play.set_number == rally.occasion.set_number
+      and play.source == rally.source
+  }
+
+  // Every touch is kept, with its player, and its zone as the team saw it from the end that it had
+  // in this rally.
   claim if result is some(play) {
     play.shots.size == rally.touches.size and every at, touch in rally.touches {
       play.shots[at].kind == touch.kind
+        and play.shots[at].player.team == teams.team(touch.by)
+        and play.shots[at].player.shirt == touch.shirt
         and (play.shots[at].side is :ours) == (teams.team(touch.by) == team)
         and play.shots[at].zone == touch.mark.seen_from(
           if teams.team(rally.occasion.near) == team { :near } else { :far }

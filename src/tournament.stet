@@ -42,6 +42,9 @@ pub fn Slot.other(self) -> Slot {
 pub data Fixture { first: Text, second: Text, title: Text } where first != second
 
 pub fn Fixture.team(self, slot: Slot) -> Str {
+  // Other claims name teams by this, so it mustn't mix them up.
+  claim (result == @first) == (slot is :first) and (result == @second) == (slot is :second)
+
   if slot is :first { @first } else { @second }
 }
 
