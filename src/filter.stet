@@ -27,16 +27,19 @@ pub data Filter {
   from_points: Size = 0,
 }
 
+// What the coach means by a filter.
+pub spec fn Filter.asks_for(self, play: Play) -> Bool {
+  (ours, theirs) = (play.our_points, play.their_points)
+  (@opponent is none or @opponent == play.opponent)
+    and (ours >= @from_points or theirs >= @from_points)
+    and (@standing is not :ahead or ours > theirs)
+    and (@standing is not :level or ours == theirs)
+    and (@standing is not :behind or ours < theirs)
+    and (@standing is not :close or (ours <= theirs + 2 and theirs <= ours + 2))
+}
+
 pub fn Filter.keeps(self, play: Play) -> Bool {
-  spec ours = play.our_points
-  spec theirs = play.their_points
-  claim result
-    == ((@opponent is none or @opponent == play.opponent)
-      and (ours >= @from_points or theirs >= @from_points)
-      and (@standing is not :ahead or ours > theirs)
-      and (@standing is not :level or ours == theirs)
-      and (@standing is not :behind or ours < theirs)
-      and (@standing is not :close or (ours <= theirs + 2 and theirs <= ours + 2)))
+  claim result == @asks_for(play)
 
   if @opponent is some(code) and code != play.opponent { return false }
   max(play.our_points, play.their_points) >= @from_points
@@ -47,6 +50,10 @@ pub fn Filter.part_of_set(self) -> Text {
   if @from_points == 0 { "whole sets" } else { "from {@from_points.with_noun("point", "points")}" }
 }
 
-pub fn Filter.apply(self, plays: Plays) -> Plays { plays.filter(play => @keeps(play.value)) }
+pub fn Filter.apply(self, plays: Plays) -> Plays {
+  claim identical(result, plays.filter(play => @asks_for(play.value)))
+
+  plays.filter(play => @keeps(play.value))
+}
 
 pub proof fn no_filter_hides_nothing(play: Play) { claim Filter {}.keeps(play) }

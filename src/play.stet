@@ -91,5 +91,12 @@ fn shot_of(touch: Touch, rally: Rally, us: Slot) -> Shot {
 pub type Plays = List<Frozen<Play>>
 
 pub fn plays_of(rallies: [Rally], team: Str) -> Plays {
+  // Each rally of the team's matches is there once, in the scout's order, and no other is.
+  spec played = rallies.filter(
+    rally => team == rally.occasion.fixture.first or team == rally.occasion.fixture.second
+  )
+  claim result.size == played.size
+  claim every at, rally in played { Play.of(rally, team) == result[at].value }
+
   rallies.filter_map(rally => Play.of(rally, team)).map(play => Frozen.of(play))
 }
