@@ -1,6 +1,6 @@
 // Where the coach is among one team's rallies. This module knows nothing about the screen.
 import ./filter { Filter }
-import ./play { Plays }
+import ./play { Play, Plays }
 import ./ranking { Minimum }
 import ./rows { Order, Row, Subject }
 import ./step { Choice, Split, Step }
@@ -17,9 +17,24 @@ pub data Query {
   minimum: Minimum = usual_minimum,
 }
 
+// The rallies that fit the filter and began with the open touches.
+spec fn Query.reached(self, plays: Plays) -> [Frozen<Play>] {
+  plays
+    .filter(play => @filter.asks_for(play.value))
+    .filter(play => step.begins_with(play.value, @path))
+}
+
 fn rows_for(plays: Plays, query: Query) -> List<Row> {
   // The counts on the screen add up, in any order and under any filter.
   claim result.size >= 1 and result[0].tally.seen == result[1..].sum(row => row.tally.seen)
+
+  // Each row has all of the rallies that fit the filter, the open touches and its own subject, and
+  // has no others.
+  spec reached = query.reached(plays)
+  claim result[0].subject is :whole_step
+  claim every row in result {
+    identical(row.plays, reached.filter(play => row.subject.covers(play.value, query.path.size)))
+  }
 
   here = Step.at(query.filter.apply(plays), query.path, query.split)
   rows.of_step(here, query.path, query.minimum, query.order)

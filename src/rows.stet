@@ -1,11 +1,21 @@
 // A step as the coach reads it: a row for all of its rallies, one for those that ended there, and
 // one for each branch.
 import ./court { Side, Zone }
-import ./play { Plays }
+import ./play { Play, Plays }
 import ./ranking { Minimum, Rank, Tally }
 import ./step { Branch, Choice, Step }
 
 pub type Subject = whole_step | ended | branch(Choice)
+
+// Whether a row is meant to have this rally, of those that reached a step with `depth` open
+// touches.
+pub spec fn Subject.covers(self, play: Play, depth: Int) -> Bool {
+  match self {
+    :whole_step => true
+    :ended => play.shots.size == depth
+    :branch(choice) => step.goes_on_by(play, depth, choice)
+  }
+}
 
 pub data Row {
   subject: Subject,
@@ -33,10 +43,16 @@ pub table Order | title: Str {
 }
 
 pub fn of_step(here: Step, path: [Choice], minimum: Minimum, order: Order) -> List<Row> {
+  proved require here.is_split_at(path.size)
+
   // The first row counts the step's rallies, and the others count its parts.
   claim result.size >= 1 and result[0].tally.seen == here.plays.size
   claim result[1..].sum(row => row.tally.seen)
     == here.ended.size + here.branches.sum(branch => branch.plays.size)
+  claim result[0].subject is :whole_step
+  claim every row in result {
+    identical(row.plays, here.plays.filter(play => row.subject.covers(play.value, path.size)))
+  }
 
   // Before any touch is opened, the step is about the serves, and its wins are ours.
   side: Side = path.last()?.side else :ours
@@ -56,12 +72,19 @@ pub fn of_step(here: Step, path: [Choice], minimum: Minimum, order: Order) -> Li
   rows + branch_rows(here.branches, path.size, minimum, order)
 }
 
+spec fn Row.is_for(self, branch: Branch) -> Bool {
+  @subject == :branch(branch.choice) and identical(@plays, branch.plays)
+}
+
 fn tally_of(plays: Plays, side: Side) -> Tally {
   Tally { side, seen: plays.size, won: step.wins(plays, side) }
 }
 
 fn branch_rows(branches: [Branch], touch_at: Size, minimum: Minimum, order: Order) -> List<Row> {
   claim result.sum(row => row.tally.seen) == branches.sum(branch => branch.plays.size)
+  claim every row in result {
+    any branch in branches { row.is_for(branch) }
+  }
 
   var rows = branches.map(branch => Row {
     subject: :branch(branch.choice),

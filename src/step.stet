@@ -14,6 +14,18 @@ pub fn Choice.title(self) -> Text {
   }
 }
 
+// Whether the rally's touch at this position is the choice.
+pub spec fn goes_on_by(play: Play, depth: Int, choice: Choice) -> Bool {
+  shot = play.shots.get(depth) else return false
+  shot.side == choice.side
+    and shot.kind == choice.kind
+    and (choice.player is none or choice.player == shot.player)
+}
+
+pub spec fn begins_with(play: Play, path: [Choice]) -> Bool {
+  path.size <= play.shots.size and every depth, choice in path { goes_on_by(play, depth, choice) }
+}
+
 fn Choice.describes(self, shot: Shot) -> Bool {
   @side == shot.side and @kind == shot.kind and (@player is none or @player == shot.player)
 }
@@ -31,9 +43,7 @@ fn choice_of(shot: Shot, split: Split) -> Choice {
 
 // Whether the rally began with these choices.
 pub fn follows(play: Play, path: [Choice]) -> Bool {
-  claim result
-    == (path.size <= play.shots.size
-      and every at, choice in path { choice.describes(play.shots[at]) })
+  claim result == begins_with(play, path)
 
   if play.shots.size < path.size { return false }
   for at, choice in path {
@@ -48,25 +58,25 @@ pub data Branch { choice: Choice, plays: Plays }
 // `plays` is every rally that came this far.
 pub data Step { plays: Plays, ended: Plays, branches: List<Branch> }
 
+// `ended` has the step's rallies that had no more touches, and a branch has those that went on by
+// its choice. Each has all of them, and no others.
+pub spec fn Step.is_split_at(self, depth: Int) -> Bool {
+  identical(@ended, @plays.filter(play => play.shots.size == depth)) and every branch in @branches {
+    identical(branch.plays, @plays.filter(play => goes_on_by(play.value, depth, branch.choice)))
+  }
+}
+
 pub fn wins(plays: Plays, side: Side) -> Size { plays.count(play => play.winner == side) }
 
 pub fn Step.at(plays: Plays, path: [Choice], split: Split) -> Step {
-  claim identical(result.plays, plays.filter(play => follows(play.value, path)))
-  claim identical(result.ended, result.plays.filter(play => play.shots.size == path.size))
+  claim identical(result.plays, plays.filter(play => begins_with(play.value, path)))
+  claim result.is_split_at(path.size)
 
   // The rallies at a step are those that ended there plus those in its branches, and so are the
   // points that we won.
   claim result.plays.size == result.ended.size + result.branches.sum(branch => branch.plays.size)
   claim wins(result.plays, :ours)
     == wins(result.ended, :ours) + result.branches.sum(branch => wins(branch.plays, :ours))
-
-  // A branch has all of the step's rallies that went on by its choice, and no others.
-  claim every branch in result.branches {
-    identical(
-      branch.plays,
-      result.plays.filter(play => goes_on_by(play.value, path.size, branch.choice)),
-    )
-  }
 
   here = plays.filter(play => follows(play.value, path))
   var ended: Plays = [], groups = Map<Choice, Plays>()
@@ -95,10 +105,6 @@ pub fn Step.at(plays: Plays, path: [Choice], split: Split) -> Step {
   Step { plays: here, ended, branches }
 }
 
-spec fn goes_on_by(play: Play, depth: Size, choice: Choice) -> Bool {
-  depth < play.shots.size and choice.describes(play.shots[depth])
-}
-
 // So opening a branch finds the rallies that were counted for it.
 pub proof fn opening_goes_one_touch_on(
   play: Play,
@@ -107,5 +113,6 @@ pub proof fn opening_goes_one_touch_on(
   opened: [Choice],
 ) {
   require opened == path + [choice]
-  claim follows(play, opened) == (follows(play, path) and goes_on_by(play, path.size, choice))
+  claim begins_with(play, opened)
+    == (begins_with(play, path) and goes_on_by(play, path.size, choice))
 }
