@@ -36,6 +36,11 @@ fn rows_for(plays: Plays, query: Query) -> List<Row> {
     identical(row.plays, reached.filter(play => row.subject.covers(play.value, query.path.size)))
   }
 
+  // Each of the step's rallies is in exactly one of the rows under the first.
+  claim every play in reached {
+    result[1..].count(row => row.subject.covers(play.value, query.path.size)) == 1
+  }
+
   here = Step.at(query.filter.apply(plays), query.path, query.split)
   rows.of_step(here, query.path, query.minimum, query.order)
 }

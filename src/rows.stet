@@ -54,6 +54,12 @@ pub fn of_step(here: Step, path: [Choice], minimum: Minimum, order: Order) -> Li
     identical(row.plays, here.plays.filter(play => row.subject.covers(play.value, path.size)))
   }
 
+  claim every play in here.plays {
+    result[1..].count(row => row.subject.covers(play.value, path.size))
+      == here.branches.count(branch => step.goes_on_by(play.value, path.size, branch.choice))
+        + if play.shots.size == path.size { 1 } else { 0 }
+  }
+
   // Before any touch is opened, the step is about the serves, and its wins are ours.
   side: Side = path.last()?.side else :ours
   touch_at = max(path.size - 1, 0)
@@ -84,6 +90,11 @@ fn branch_rows(branches: [Branch], touch_at: Size, minimum: Minimum, order: Orde
   claim result.sum(row => row.tally.seen) == branches.sum(branch => branch.plays.size)
   claim every row in result {
     any branch in branches { row.is_for(branch) }
+  }
+
+  claim every play: Play {
+    result.count(row => row.subject.covers(play, touch_at))
+      == branches.count(branch => step.goes_on_by(play, touch_at, branch.choice))
   }
 
   var rows = branches.map(branch => Row {

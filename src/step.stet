@@ -78,6 +78,12 @@ pub fn Step.at(plays: Plays, path: [Choice], split: Split) -> Step {
   claim wins(result.plays, :ours)
     == wins(result.ended, :ours) + result.branches.sum(branch => wins(branch.plays, :ours))
 
+  // Totals alone would allow one rally to be lost and another to be counted twice.
+  claim every play in result.plays {
+    result.branches.count(branch => goes_on_by(play.value, path.size, branch.choice))
+      == if play.shots.size == path.size { 0 } else { 1 }
+  }
+
   here = plays.filter(play => follows(play.value, path))
   var ended: Plays = [], groups = Map<Choice, Plays>()
   for at, play in here {
@@ -102,7 +108,35 @@ pub fn Step.at(plays: Plays, path: [Choice], split: Split) -> Step {
   }
 
   branches = groups.entry_list().map(entry => Branch { choice: entry.key, plays: entry.value })
+  prove every play in here {
+    branches.count(branch => goes_on_by(play.value, path.size, branch.choice))
+      == if play.shots.size == path.size { 0 } else { 1 }
+  } by {
+    takes_one_branch(play.value, path.size, split, groups, branches)
+  }
+
   Step { plays: here, ended, branches }
+}
+
+// A Map has each key once, and only one of these keys can describe a touch.
+proof fn takes_one_branch(
+  play: Play,
+  depth: Size,
+  split: Split,
+  groups: Map<Choice, Plays>,
+  branches: [Branch],
+) {
+  require branches.size == groups.size,
+    every at, entry in groups.entry_list() { branches[at].choice == entry.key }
+  require every choice, _ in groups { (choice.player is none) == (split is :by_kind) }
+  require play.shots.size <= depth or groups.has(choice_of(play.shots[depth], split))
+  claim branches.count(branch => goes_on_by(play, depth, branch.choice))
+    == Int(play.shots.size > depth)
+
+  if play.shots.get(depth) is some(shot)
+      and groups.entry_list().find_where(entry => entry.key == choice_of(shot, split)) is some(at) {
+    count_differs_at(branches, at, branch => goes_on_by(play, depth, branch.choice), _ => false)
+  }
 }
 
 // So opening a branch finds the rallies that were counted for it.
