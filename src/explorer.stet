@@ -41,6 +41,17 @@ fn rows_for(plays: Plays, query: Query) -> List<Row> {
     result[1..].count(row => row.subject.covers(play.value, query.path.size)) == 1
   }
 
+  claim every row in result {
+    row.has_own_tally(query.path) and row.points_at_own_touch(query.path)
+  }
+
+  // So a court never shows where some other kind of touch landed, or another team's or player's.
+  claim every row in result {
+    if row.touch(query.path) is some(choice) {
+      every play in row.plays { step.goes_on_by(play.value, row.touch_at, choice) }
+    }
+  }
+
   here = Step.at(query.filter.apply(plays), query.path, query.split)
   rows.of_step(here, query.path, query.minimum, query.order)
 }

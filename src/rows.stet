@@ -26,6 +26,23 @@ pub data Row {
   rank: Rank? = none,
 }
 
+// A branch is about its choice, and the other rows are about the last touch that's open.
+pub spec fn Row.touch(self, path: [Choice]) -> Choice? {
+  if @subject is :branch(choice) { choice } else { path.last() }
+}
+
+// The row counts its own rallies, and the wins of the team that made its touch.
+pub spec fn Row.has_own_tally(self, path: [Choice]) -> Bool {
+  @tally.side == (@touch(path)?.side else :ours)
+    and @tally.seen == @plays.size
+    and @tally.won == @plays.count(play => play.winner == @tally.side)
+}
+
+// Before any touch is opened, the step's own row points at the serves.
+pub spec fn Row.points_at_own_touch(self, path: [Choice]) -> Bool {
+  @touch_at == if @subject is :branch(_) or path.size == 0 { path.size } else { path.size - 1 }
+}
+
 // How many of the row's touches landed in each zone.
 pub fn Row.landings(self) -> Map<Zone, Size> {
   claim every zone: Zone {
@@ -60,6 +77,8 @@ pub fn of_step(here: Step, path: [Choice], minimum: Minimum, order: Order) -> Li
         + if play.shots.size == path.size { 1 } else { 0 }
   }
 
+  claim every row in result { row.has_own_tally(path) and row.points_at_own_touch(path) }
+
   // Before any touch is opened, the step is about the serves, and its wins are ours.
   side: Side = path.last()?.side else :ours
   touch_at = max(path.size - 1, 0)
@@ -79,7 +98,7 @@ pub fn of_step(here: Step, path: [Choice], minimum: Minimum, order: Order) -> Li
 }
 
 spec fn Row.is_for(self, branch: Branch) -> Bool {
-  @subject == :branch(branch.choice) and identical(@plays, branch.plays)
+  @subject == :branch(branch.choice) and identical(@plays, branch.plays) and @has_own_tally([])
 }
 
 fn tally_of(plays: Plays, side: Side) -> Tally {
@@ -89,7 +108,7 @@ fn tally_of(plays: Plays, side: Side) -> Tally {
 fn branch_rows(branches: [Branch], touch_at: Size, minimum: Minimum, order: Order) -> List<Row> {
   claim result.sum(row => row.tally.seen) == branches.sum(branch => branch.plays.size)
   claim every row in result {
-    any branch in branches { row.is_for(branch) }
+    row.touch_at == touch_at and any branch in branches { row.is_for(branch) }
   }
 
   claim every play: Play {
