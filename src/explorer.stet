@@ -52,6 +52,13 @@ fn rows_for(plays: Plays, query: Query) -> List<Row> {
     }
   }
 
+  claim rows.have_own_ranks(result, query.minimum)
+
+  // The coach is never steered by a choice that he has hardly seen.
+  claim every row in result {
+    if row.plays.size < query.minimum { row.rank is none | some(:too_rare) }
+  }
+
   here = Step.at(query.filter.apply(plays), query.path, query.split)
   rows.of_step(here, query.path, query.minimum, query.order)
 }

@@ -24,22 +24,28 @@ fn Tally.beats(self, other: Tally) -> Bool { i128(@won) * other.seen > i128(othe
 // Equal shares have the same place. A choice is `unrivaled` if nothing did better or worse.
 pub type Rank = too_rare | unrivaled | best | middle(place: Size) | worst(place: Size)
 
-// Ranks a choice among a step's. It's only compared with those of its own side, since a team can't
-// choose what the other does.
-pub fn rank(tally: Tally, among: [Tally], minimum: Minimum) -> Rank {
-  claim (result is :too_rare) == (tally.seen < minimum)
-
-  spec better = among.count(
+pub spec fn Rank.is_right_for(self, tally: Tally, among: [Tally], minimum: Int) -> Bool {
+  better = among.count(
     other => is_rival(other, tally.side, minimum)
       and other.won * tally.seen > tally.won * other.seen
   )
-  spec worse = among.count(
+  worse = among.count(
     other => is_rival(other, tally.side, minimum)
       and other.won * tally.seen < tally.won * other.seen
   )
-  claim (result is :best) == (tally.seen >= minimum and better == 0 and worse > 0)
-  claim (result is :worst(_)) == (tally.seen >= minimum and better > 0 and worse == 0)
-  claim if result is :middle(place) | :worst(place) { place == better + 1 }
+  (self is :too_rare) == (tally.seen < minimum) and match self {
+    :too_rare => true
+    :unrivaled => better == 0 and worse == 0
+    :best => better == 0 and worse > 0
+    :middle(place) => better > 0 and worse > 0 and place == better + 1
+    :worst(place) => better > 0 and worse == 0 and place == better + 1
+  }
+}
+
+// Ranks a choice among a step's. It's only compared with those of its own side, since a team can't
+// choose what the other does.
+pub fn rank(tally: Tally, among: [Tally], minimum: Minimum) -> Rank {
+  claim result.is_right_for(tally, among, minimum)
 
   if tally.is_rare(minimum) { return :too_rare }
   above = among.count(
@@ -64,4 +70,13 @@ spec fn is_rival(other: Tally, side: Side, minimum: Int) -> Bool {
 pub proof fn rare_choices_change_no_rank(tally: Tally, among: [Tally], minimum: Minimum) {
   claim rank(tally, among, minimum)
     == rank(tally, among.filter(other => other.seen >= minimum), minimum)
+}
+
+pub proof fn order_changes_no_rank(a: [Tally], b: [Tally], minimum: Minimum) {
+  require is_permutation(a, b)
+  claim every given: Rank {
+    every tally: Tally {
+      given.is_right_for(tally, a, minimum) == given.is_right_for(tally, b, minimum)
+    }
+  }
 }

@@ -43,6 +43,19 @@ pub spec fn Row.points_at_own_touch(self, path: [Choice]) -> Bool {
   @touch_at == if @subject is :branch(_) or path.size == 0 { path.size } else { path.size - 1 }
 }
 
+// Each branch has the rank of its own tally among all of the table's branches, and no other row has
+// a rank.
+pub spec fn have_own_ranks(rows: [Row], minimum: Minimum) -> Bool {
+  tallies = rows.filter(row => row.subject is :branch(_)).map(row => row.tally)
+  every row in rows {
+    if row.subject is :branch(_) {
+      row.rank is some(rank) and rank.is_right_for(row.tally, tallies, minimum)
+    } else {
+      row.rank is none
+    }
+  }
+}
+
 // How many of the row's touches landed in each zone.
 pub fn Row.landings(self) -> Map<Zone, Size> {
   claim every zone: Zone {
@@ -78,6 +91,7 @@ pub fn of_step(here: Step, path: [Choice], minimum: Minimum, order: Order) -> Li
   }
 
   claim every row in result { row.has_own_tally(path) and row.points_at_own_touch(path) }
+  claim have_own_ranks(result, minimum)
 
   // Before any touch is opened, the step is about the serves, and its wins are ours.
   side: Side = path.last()?.side else :ours
@@ -116,6 +130,8 @@ fn branch_rows(branches: [Branch], touch_at: Size, minimum: Minimum, order: Orde
       == branches.count(branch => step.goes_on_by(play, touch_at, branch.choice))
   }
 
+  claim have_own_ranks(result, minimum)
+
   var rows = branches.map(branch => Row {
     subject: :branch(branch.choice),
     plays: branch.plays,
@@ -125,7 +141,14 @@ fn branch_rows(branches: [Branch], touch_at: Size, minimum: Minimum, order: Orde
 
   tallies = rows.map(row => row.tally)
   for edit row in rows { row.rank = ranking.rank(row.tally, tallies, minimum) }
+  prove identical(rows.map(row => row.tally), tallies)
+  prove every row in rows {
+    row.subject is :branch(_)
+      and row.rank is some(rank)
+      and rank.is_right_for(row.tally, tallies, minimum)
+  }
 
+  spec unsorted = rows
   rows.sort_by(
     row => (
       Int(row.tally.side),
@@ -133,6 +156,10 @@ fn branch_rows(branches: [Branch], touch_at: Size, minimum: Minimum, order: Orde
       -row.tally.seen,
     )
   )
+
+  proof permutation_map(rows, unsorted, row => row.tally)
+  proof filter_all(rows, row => row.subject is :branch(_))
+  proof ranking.order_changes_no_rank(rows.map(row => row.tally), tallies, minimum)
   rows
 }
 
