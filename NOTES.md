@@ -7,7 +7,7 @@
 - **May an original rally show the scout's own squares?** Its touches and its court are shown from the chosen team's side. The scout's line is quoted under them, unchanged and labeled, so that it can be checked against the file.
 
 ## Rules that must always hold
-1. The rallies at any step are those that ended there plus those in its branches. None is lost or counted twice, and the same goes for the points won.
+1. The rallies at any step are those that ended there plus those in its branches. None is lost or counted twice, and the same goes for either team's points. The Won column needn't add up, since each row shows the points of the team that made its touch, and the rest of its rallies are the other team's.
 2. When I open a choice, I get exactly the rallies that were counted for it.
 3. Zones are shown from my team's side, whichever end it played from.
 4. A choice that's seen too rarely shows its counts, is never called best or worst, and doesn't change the rank of any other.

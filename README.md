@@ -27,7 +27,9 @@ Give it one file or several. It wants a terminal of 80 by 24 or more.
 │Too few: under 10 rallies. + and - change that.       │
 ╰──────────────────────────────────────────────────────╯
 ```
-The first row is the step that's open, and the rows under it add up to it. Won and Rate belong to the team that made the touch. Each team's choices are ranked apart, and one that was seen in fewer than 10 rallies has only its counts. The court shows where the selected row's touches landed. Our half is always at the bottom, and left and right are ours in both halves.
+The first row is the step that's open, and the Rallies under it add up to its own. Won and Rate belong to the team that made the touch, so Won needn't add up where the next touch is the other team's. Here our 41 points are the 14 that ended at the serve, plus the 8, 7, 6 and 6 that they received but didn't win.
+
+Each team's choices are ranked apart, and one that was seen in fewer than 10 rallies has only its counts. The court shows where the selected row's touches landed. Our half is always at the bottom, and left and right are ours in both halves.
 
 | Key | What it does |
 |-|-|

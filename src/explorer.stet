@@ -25,8 +25,12 @@ spec fn Query.reached(self, plays: Plays) -> [Frozen<Play>] {
 }
 
 fn rows_for(plays: Plays, query: Query) -> List<Row> {
-  // The counts on the screen add up, in any order and under any filter.
+  // The Rallies column adds up, in any order and under any filter.
   claim result.size >= 1 and result[0].tally.seen == result[1..].sum(row => row.tally.seen)
+
+  // The Won column needn't, since its rows may be different teams'. Our points do, and theirs are
+  // the rest of the rallies.
+  claim result[0].tally.our_points() == result[1..].sum(row => row.tally.our_points())
 
   // Each row has all of the rallies that fit the filter, the open touches and its own subject, and
   // has no others.

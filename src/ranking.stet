@@ -7,6 +7,11 @@ pub type Minimum = Int where it >= 1
 // How a choice went for the side that tried it.
 pub data Tally { side: Side, seen: Size, won: Size } where won <= seen
 
+// Every rally that one team didn't win, the other did.
+pub spec fn Tally.our_points(self) -> Int {
+  if @side is :ours { @won } else { @seen - @won }
+}
+
 pub fn Tally.is_rare(self, minimum: Minimum) -> Bool { @seen < minimum }
 
 // The share that was won, to the nearest percent. A rare choice only has its counts.

@@ -79,6 +79,8 @@ pub fn of_step(here: Step, path: [Choice], minimum: Minimum, order: Order) -> Li
   claim result.size >= 1 and result[0].tally.seen == here.plays.size
   claim result[1..].sum(row => row.tally.seen)
     == here.ended.size + here.branches.sum(branch => branch.plays.size)
+  claim result[1..].sum(row => row.tally.our_points())
+    == step.wins(here.ended, :ours) + here.branches.sum(branch => step.wins(branch.plays, :ours))
   claim result[0].subject is :whole_step
   claim every row in result {
     identical(row.plays, here.plays.filter(play => row.subject.covers(play.value, path.size)))
@@ -116,11 +118,15 @@ spec fn Row.is_for(self, branch: Branch) -> Bool {
 }
 
 fn tally_of(plays: Plays, side: Side) -> Tally {
+  claim result.our_points() == step.wins(plays, :ours)
+
   Tally { side, seen: plays.size, won: step.wins(plays, side) }
 }
 
 fn branch_rows(branches: [Branch], touch_at: Size, minimum: Minimum, order: Order) -> List<Row> {
   claim result.sum(row => row.tally.seen) == branches.sum(branch => branch.plays.size)
+  claim result.sum(row => row.tally.our_points())
+    == branches.sum(branch => step.wins(branch.plays, :ours))
   claim every row in result {
     row.touch_at == touch_at and any branch in branches { row.is_for(branch) }
   }

@@ -46,6 +46,18 @@ test "the first screen ranks each side's serves" {
   ]
 }
 
+// This is README.md's picture.
+test "under our serve, their receptions show their own wins" {
+  expect table_after([down, enter], fixtures.sample) == [
+    "Our instep serve 76 41 54%",
+    "Ended here 24 14 58%",
+    "Their foot reception 21 13 62% 1 best",
+    "Their head reception 12 5 42% 3 worst",
+    "Their thigh reception 11 5 45% 2",
+    "Their chest reception 8 2 too few",
+  ]
+}
+
 test "a rare choice shows its counts, with no rate or rank" {
   expect screen_after([]).contains("Our instep serve 5 2 too few")
 }
