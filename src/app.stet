@@ -24,6 +24,9 @@ pub fn App.name_of(self, team: Str) -> Str {
 
 // A row that isn't a branch has no next step, so it opens on to its rallies.
 pub fn App.open_selected(edit self) {
+  spec opened = (old @explorer).selected_row()
+  claim @explorer.selected_row().shows_the_same_as(opened)
+
   match @explorer.selected_row().subject {
     :branch(choice) => @explorer.open(choice)
     :whole_step | :ended => @list_rallies()

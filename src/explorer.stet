@@ -24,6 +24,15 @@ spec fn Query.reached(self, plays: Plays) -> [Frozen<Play>] {
     .filter(play => step.begins_with(play.value, @path))
 }
 
+// The row has all of the rallies that fit the filter, the open touches and its own subject, and no
+// others. Its counts and its court are made from those.
+spec fn is_right(row: Row, plays: Plays, query: Query) -> Bool {
+  covered = query.reached(plays).filter(play => row.subject.covers(play.value, query.path.size))
+  identical(row.plays, covered)
+    and row.has_own_tally(query.path)
+    and row.points_at_own_touch(query.path)
+}
+
 fn rows_for(plays: Plays, query: Query) -> List<Row> {
   // The Rallies column adds up, in any order and under any filter.
   claim result.size >= 1 and result[0].tally.seen == result[1..].sum(row => row.tally.seen)
@@ -32,21 +41,12 @@ fn rows_for(plays: Plays, query: Query) -> List<Row> {
   // the rest of the rallies.
   claim result[0].tally.our_points() == result[1..].sum(row => row.tally.our_points())
 
-  // Each row has all of the rallies that fit the filter, the open touches and its own subject, and
-  // has no others.
-  spec reached = query.reached(plays)
   claim result[0].subject is :whole_step
-  claim every row in result {
-    identical(row.plays, reached.filter(play => row.subject.covers(play.value, query.path.size)))
-  }
+  claim every row in result { is_right(row, plays, query) }
 
   // Each of the step's rallies is in exactly one of the rows under the first.
-  claim every play in reached {
+  claim every play in query.reached(plays) {
     result[1..].count(row => row.subject.covers(play.value, query.path.size)) == 1
-  }
-
-  claim every row in result {
-    row.has_own_tally(query.path) and row.points_at_own_touch(query.path)
   }
 
   // So a court never shows where some other kind of touch landed, or another team's or player's.
@@ -76,6 +76,7 @@ pub type Explorer {
 }
   // The rows are kept so that drawing is quick, and they're never out of date.
   claim identical(@rows, rows_for(@plays, @query))
+  claim @selected < @rows.size
 
 pub fn Explorer.new(rallies: [Rally], team: Str, take query: Query = Query {}) -> Explorer {
   plays = play.plays_of(rallies, team)
@@ -92,6 +93,8 @@ pub fn Explorer.select(edit self, row: Size) {
 
 // How many rallies this step would have under another filter.
 pub fn Explorer.count_under(self, filter: Filter) -> Size {
+  claim result == Query { ..@query, filter }.reached(@plays).size
+
   @plays.count(play => filter.keeps(play.value) and step.follows(play.value, @query.path))
 }
 
@@ -115,7 +118,38 @@ pub fn Explorer.change_minimum(edit self, change: i8) {
 }
 
 pub fn Explorer.open(edit self, choice: Choice) {
+  claim @query.path == old @query.path + [choice] and @selected == 0
+
+  // The step that opens has the rallies, the counts and the court that its branch had.
+  claim every row in old @rows {
+    if row.subject == :branch(choice) { @rows[0].shows_the_same_as(row) }
+  }
+
   @show(Query { ..@query, path: @query.path + [choice] }, :whole_step)
+  prove every row in old @rows {
+    if row.subject == :branch(choice) { @rows[0].shows_the_same_as(row) }
+  } by {
+    opening_shows_the_branch(@plays, old @query, row, choice, @query, @rows[0])
+  }
+}
+
+proof fn opening_shows_the_branch(
+  plays: Plays,
+  query: Query,
+  row: Row,
+  choice: Choice,
+  opened: Query,
+  top: Row,
+) {
+  require opened.filter == query.filter, opened.path == query.path + [choice]
+  require row.subject == :branch(choice), is_right(row, plays, query)
+  require top.subject is :whole_step, is_right(top, plays, opened)
+  claim top.shows_the_same_as(row)
+
+  kept = plays.filter(play => query.filter.asks_for(play.value))
+  step.opening_keeps_the_branch(kept, query.path, choice, opened.path)
+  prove identical(top.plays, opened.reached(plays))
+  prove identical(top.plays, row.plays)
 }
 
 // Goes back one touch, and selects the branch that was open.
@@ -126,6 +160,8 @@ pub fn Explorer.go_back(edit self) {
 }
 
 fn Explorer.show(edit self, take query: Query, subject: Subject) {
+  claim @query == query and identical(@plays, old @plays)
+
   @rows = rows_for(@plays, query)
   @query = query
   @selected = @rows.find_where(row => row.subject == subject) else 0

@@ -43,6 +43,10 @@ pub spec fn Row.points_at_own_touch(self, path: [Choice]) -> Bool {
   @touch_at == if @subject is :branch(_) or path.size == 0 { path.size } else { path.size - 1 }
 }
 
+pub spec fn Row.shows_the_same_as(self, other: Row) -> Bool {
+  identical(@plays, other.plays) and @tally == other.tally and @touch_at == other.touch_at
+}
+
 // Each branch has the rank of its own tally among all of the table's branches, and no other row has
 // a rank.
 pub spec fn have_own_ranks(rows: [Row], minimum: Minimum) -> Bool {

@@ -150,3 +150,23 @@ pub proof fn opening_goes_one_touch_on(
   claim begins_with(play, opened)
     == (begins_with(play, path) and goes_on_by(play, path.size, choice))
 }
+
+pub proof fn opening_keeps_the_branch(
+  plays: [Frozen<Play>],
+  path: [Choice],
+  choice: Choice,
+  opened: [Choice],
+) {
+  require opened == path + [choice]
+  claim identical(
+    plays.filter(play => begins_with(play.value, opened)),
+    plays
+      .filter(play => begins_with(play.value, path))
+      .filter(play => goes_on_by(play.value, path.size, choice)),
+  )
+
+  if plays.last() is some(last) {
+    opening_keeps_the_branch(plays[..plays.size - 1], path, choice, opened)
+    opening_goes_one_touch_on(last.value, path, choice, opened)
+  }
+}
