@@ -2,6 +2,7 @@
 import ./explorer { Explorer, Query }
 import ./filter { Filter }
 import ./menu { Action, Menu }
+import ./play
 import ./tournament { Tournament }
 
 // The last two show the rallies of the explorer's selected row.
@@ -15,6 +16,10 @@ pub data App {
 }
 
 pub fn App.new(take tournament: Tournament, team: Str, query: Query = Query {}) -> App {
+  claim result.explorer.team == team and result.explorer.query == query
+  claim identical(result.tournament, tournament)
+  claim identical(result.explorer.plays, play.plays_of(tournament.rallies, team))
+
   App { explorer: Explorer.new(tournament.rallies, team, query), tournament }
 }
 
@@ -36,6 +41,20 @@ pub fn App.open_selected(edit self) {
 pub fn App.list_rallies(edit self) { @screen = :rallies(0) }
 
 pub fn App.pick(edit self, action: Action) {
+  // A filter changes nothing else about the table.
+  claim if action is :apply(filter) {
+    @explorer.query == Query { ..old @explorer.query, filter }
+      and identical(@explorer.plays, old @explorer.plays)
+  }
+
+  // Nothing is left over from the other team's side.
+  claim if action is :take_side(team) and team != old @explorer.team {
+    @explorer.team == team
+      and identical(@explorer.plays, play.plays_of(@tournament.rallies, team))
+      and @explorer.query.path.is_empty()
+      and @explorer.query.filter.opponent is none
+  }
+
   @menu = none
   match action {
     :apply(filter) => @explorer.ask(Query { ..@explorer.query, filter })

@@ -77,6 +77,7 @@ pub type Explorer {
   // The rows are kept so that drawing is quick, and they're never out of date.
   claim identical(@rows, rows_for(@plays, @query))
   claim @selected < @rows.size
+  claim every method { @team == old @team and identical(@plays, old @plays) }
 
 pub fn Explorer.new(rallies: [Rally], team: Str, take query: Query = Query {}) -> Explorer {
   plays = play.plays_of(rallies, team)
@@ -160,7 +161,7 @@ pub fn Explorer.go_back(edit self) {
 }
 
 fn Explorer.show(edit self, take query: Query, subject: Subject) {
-  claim @query == query and identical(@plays, old @plays)
+  claim @query == query
 
   @rows = rows_for(@plays, query)
   @query = query
