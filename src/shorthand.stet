@@ -42,12 +42,19 @@ pub fn Reader.add_file(edit self, file: Str, contents: Str) {
   // Under a wrong or missing heading, every line would repeat the same problem.
   var is_lost = false
   for index, text in contents.trim_prefix("\u{feff}").lines() {
+    source = Source { file, line_number: index + 1, text }
+    if has_odd_break(text) {
+      message = "there's an odd line break in this line. End each line with LF or CR LF"
+      @problems.push(Problem { source, message })
+      is_lost = true
+      continue
+    }
+
     (keyword, rest) = first_word(rally_line.without_comment(text))
     word = keyword.lower_ascii()
     if word == "match" { is_lost = false }
     if word.is_empty() or (is_lost and word != "team") { continue }
 
-    source = Source { file, line_number: index + 1, text }
     is_rally = word[0].is_digit()
     is_placed = @occasion() is not none
     (if is_rally { @add_rally(source) } else { @add_heading(word, rest, source) }) catch mistake {
@@ -55,6 +62,15 @@ pub fn Reader.add_file(edit self, file: Str, contents: Str) {
       if not (is_rally and is_placed) { is_lost = true }
     }
   }
+}
+
+// An editor may show these as the end of a line. If they were let through, the rallies after one
+// would vanish into a comment, a team's name or a match's title.
+const odd_breaks: [Str; 6] = ["\r", "\x0b", "\x0c", "\u{85}", "\u{2028}", "\u{2029}"]
+
+fn has_odd_break(line: Str) -> Bool {
+  trimmed = line.trim()
+  odd_breaks.any(odd => trimmed.contains(odd))
 }
 
 fn Reader.add_heading(edit self, keyword: Str, rest: Str, source: Source) {

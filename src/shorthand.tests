@@ -37,6 +37,21 @@ test "a file from Windows can be read" {
   expect reader.problems.is_empty() and reader.tournament.rallies.size == 1
 }
 
+test "no rally is hidden in a comment or a name by an odd line break" {
+  odd = each("\r", "\x0b", "\x0c", "\u{85}", "\u{2028}", "\u{2029}")
+  message = "there's an odd line break in this line. End each line with LF or CR LF"
+  start = each("# Day two", "team KOR Korea", "match MAS THA Group A", "0-0 THA1 sl b5 > THA # ace")
+  expect problems_in([opening + "{start}{odd}1-0 {ace}"]) == ["file1:6: {message}"]
+
+  whole_file = fixtures.two_matches.replace("\n", odd)
+  expect problems_in([opening + "0-0 {ace}", whole_file]) == ["file2:1: {message}"]
+}
+
+test "a spare CR or a page break hides nothing at either end of a line" {
+  reader = read_files([opening + "\x0c\n\r0-0 THA1 sl b5 > THA\r\r\n"])
+  expect reader.problems.is_empty() and reader.tournament.rallies.size == 1
+}
+
 test "a later file knows the teams, but doesn't carry on the match" {
   expect problems_in([opening, "match MAS THA Group A\nset 1\nnear THA\n0-0 {ace}"]).is_empty()
   expect problems_in([opening, teams]).is_empty()
