@@ -11,7 +11,29 @@ const letters = ascii_set_where(c => c is 'a'..='z' | 'A'..='Z')
 
 pub fn without_comment(line: Str) -> Str { line.cut('#').0.trim() }
 
+// There's one serve, which comes first and doesn't land in the server's half, and nobody plays a
+// ball that landed in the other team's half.
+pub spec fn could_be_played(touches: [Touch], near: Slot) -> Bool {
+  touches.size > 0
+    and not lands_in_half_of(touches[0].mark, touches[0].by == near)
+    and (every at, touch in touches { touch.kind.is_serve == (at == 0) })
+    and every at in 1..touches.size {
+      not lands_in_half_of(touches[at - 1].mark, touches[at].by != near)
+    }
+}
+
+spec fn lands_in_half_of(mark: Mark, is_near_team: Bool) -> Bool {
+  mark is :square(square) and (square.row <= 3) == is_near_team
+}
+
 pub fn parse(take source: Source, occasion: Occasion) -> Rally {
+  claim if succeeds { result.source == source and result.occasion == occasion }
+  claim if succeeds { could_be_played(result.touches, occasion.near) }
+
+  // No touch between the commas is passed over.
+  spec written = first_word(without_comment((old source).text).cut('>').0).1
+  claim if succeeds { result.touches.size == written.parts(',').size }
+
   (play, some(winner_code)) = without_comment(source.text).cut('>')
     else fail Mistake { message: "a rally ends with its winner, as in > {occasion.fixture.first}" }
 
