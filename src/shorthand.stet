@@ -7,7 +7,7 @@
 //     near THA
 //     0-0 THA1 sl b5, MAS2 rf out > THA
 import unicode
-import ./rally_line { Mistake, first_word }
+import ./rally_line { Mistake, first_word, without_comment }
 import ./tournament { Fixture, Occasion, Rally, Slot, Source, Tournament }
 
 pub data Problem { source: Source, message: Text }
@@ -37,30 +37,92 @@ pub type Reader {
 pub fn Reader.new() -> Reader { Reader {} }
 
 pub fn Reader.add_file(edit self, file: Str, contents: Str) {
+  spec lines = contents.lines()
+  claim @adds_to(old self, file, lines)
+
+  // Each mistake that's found is reported at its own line.
+  claim every Reader.add_line(_, source) failed mistake {
+    @problems.has(Problem { source, message: mistake.message })
+  }
+
+  // If nothing is reported, every line was read without a mistake, and each of the file's rallies
+  // was loaded once, in order.
+  claim if @problems.size == old @problems.size {
+    every at, line in lines { was_accepted(at + 1, line) }
+  }
+
+  claim if @problems.size == old @problems.size {
+    @line_numbers() == (old self).line_numbers() + rally_line_numbers(lines, lines.size)
+  }
+
   @heading = none
 
   // Under a wrong or missing heading, every line would repeat the same problem.
   var is_lost = false
-  for index, text in contents.trim_prefix("\u{feff}").lines() {
+  for index, text in contents.lines() {
+    invariant @adds_to(old self, file, lines)
+    invariant every Reader.add_line(_, source) failed mistake {
+      @problems.has(Problem { source, message: mistake.message })
+    }
+
+    invariant if @problems.size == old @problems.size {
+      not is_lost
+        and @line_numbers() == (old self).line_numbers() + rally_line_numbers(lines, index)
+    }
+
+    invariant if @problems.size == old @problems.size {
+      every at in 0..index { was_accepted(at + 1, lines[at]) }
+    }
+
+    keyword = keyword_of(text)
+    if keyword == "match" { is_lost = false }
+    if is_lost and keyword != "team" { continue }
+
     source = Source { file, line_number: index + 1, text }
-    if has_odd_break(text) {
-      message = "there's an odd line break in this line. End each line with LF or CR LF"
-      @problems.push(Problem { source, message })
-      is_lost = true
-      continue
-    }
-
-    (keyword, rest) = first_word(rally_line.without_comment(text))
-    word = keyword.lower_ascii()
-    if word == "match" { is_lost = false }
-    if word.is_empty() or (is_lost and word != "team") { continue }
-
-    is_rally = word[0].is_digit()
-    is_placed = @occasion() is not none
-    (if is_rally { @add_rally(source) } else { @add_heading(word, rest, source) }) catch mistake {
+    @add_line(source) catch mistake {
       @problems.push(Problem { source, message: mistake.message })
-      if not (is_rally and is_placed) { is_lost = true }
+      if not (is_rally(text) and @occasion() is not none) { is_lost = true }
     }
+  }
+}
+
+fn keyword_of(line: Str) -> Text { first_word(without_comment(line)).0.lower_ascii() }
+
+fn is_rally(line: Str) -> Bool { without_comment(line).get(0) is some('0'..='9') }
+
+fn Reader.add_line(edit self, source: Source) {
+  claim @problems == old @problems
+
+  // Only a blank line, a comment, one of the four headings or a rally is accepted.
+  claim if succeeds and content(source.text).size > 0 and not is_rally_line(source.text) {
+    keyword_of(source.text) is "team" | "match" | "set" | "near"
+  }
+
+  claim if succeeds { not source.text.trim().has('\r') }
+
+  // A rally's line adds just that rally, under the headings in force, and no other line adds any.
+  claim if succeeds and is_rally_line(source.text) {
+    @tournament.rallies.last() is some(rally)
+      and @tournament.rallies == old @tournament.rallies + [rally]
+      and rally.source == source
+      and rally.occasion == (old self).occasion()
+      and rally_line.could_be_played(rally.touches, rally.occasion.near)
+  } else {
+    @tournament.rallies == old @tournament.rallies
+  }
+
+  if has_odd_break(source.text) {
+    fail Mistake {
+      message: "there's an odd line break in this line. End each line with LF or CR LF",
+    }
+  }
+
+  line = without_comment(source.text)
+  if is_rally(source.text) {
+    @add_rally(source)
+  } else if not line.is_empty() {
+    (keyword, rest) = first_word(line)
+    @add_heading(keyword.lower_ascii(), rest, source)
   }
 }
 
@@ -162,5 +224,44 @@ fn score_after(rally: Rally) -> (Int, Int) {
   match rally.winner {
     :first => (rally.score.first + 1, rally.score.second)
     :second => (rally.score.first, rally.score.second + 1)
+  }
+}
+
+// The rest are terms for the claims above. They share no code with what they check.
+
+spec fn content(line: Str) -> [u8] { line.cut('#').0.trim() }
+
+spec fn is_rally_line(line: Str) -> Bool { content(line).first() is some('0'..='9') }
+
+spec fn quotes(source: Source, file: Str, lines: [Str]) -> Bool {
+  source.file == file
+    and 1 <= source.line_number <= lines.size
+    and source.text == lines[source.line_number - 1]
+}
+
+// What was read or reported before is still there, and all that's new names its own file and line.
+spec fn Reader.adds_to(self, before: Reader, file: Str, lines: [Str]) -> Bool {
+  rallies = @tournament.rallies
+  before.problems.is_prefix_of(@problems)
+    and before.tournament.rallies.is_prefix_of(rallies)
+    and (every problem in @problems[before.problems.size..] { quotes(problem.source, file, lines) })
+    and every rally in rallies[before.tournament.rallies.size..] {
+      quotes(rally.source, file, lines)
+    }
+}
+
+spec fn Reader.line_numbers(self) -> [Int] {
+  @tournament.rallies.map(rally => Int(rally.source.line_number))
+}
+
+// The numbers of the lines that begin as a rally does, among the first `count`.
+spec fn rally_line_numbers(lines: [Str], count: Int) -> [Int] {
+  range_list(1, count + 1)
+    .filter(number => lines.get(number - 1) is some(line) and is_rally_line(line))
+}
+
+spec fn was_accepted(line_number: Int, text: Str) -> Bool {
+  any Reader.add_line(_, source) returned _ {
+    source.line_number == line_number and source.text == text
   }
 }
