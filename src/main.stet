@@ -32,8 +32,29 @@ type Failure { message: Text }
 
 // One wrong line stops the program, since leaving it out would quietly change the counts.
 fn load(files: [cli.File]) -> Tournament {
+  // Each file is read, and goes to the reader whole.
+  claim if succeeds {
+    every file in files { was_read(file) }
+  }
+
+  claim before shorthand.Reader.add_file(_, _, contents) {
+    last io.read_text returned text and text == contents
+  }
+
+  claim if succeeds {
+    every shorthand.Reader.add_file(reader, _, _) returned _ {
+      reader.problems.is_empty() and reader.tournament.rallies.is_prefix_of(result.rallies)
+    }
+  }
+
   var reader = shorthand.Reader.new()
-  for file in files {
+  for at, file in files {
+    invariant every done in files[..at] { was_read(done) }
+    invariant every shorthand.Reader.add_file(earlier, _, _) returned _ {
+      earlier.problems.size <= reader.problems.size
+        and earlier.tournament.rallies.is_prefix_of(reader.tournament.rallies)
+    }
+
     contents = io.read_text(file.path()) catch e { fail Failure { message: "rallies: {e}" } }
     reader.add_file(file.text(), contents)
   }
@@ -43,6 +64,10 @@ fn load(files: [cli.File]) -> Tournament {
   }
 
   reader.tournament
+}
+
+spec fn was_read(file: cli.File) -> Bool {
+  any shorthand.Reader.add_file(_, name, _) returned _ { name == file.text() }
 }
 
 fn starting_team(loaded: Tournament, asked: Text?) -> Text {
@@ -71,6 +96,10 @@ fn run_on_screen(edit app: App) -> ui.Ending {
 }
 
 fn explore(options: Options) -> ui.Ending {
+  claim before run_on_screen(app) {
+    last load returned loaded and identical(app.tournament, loaded)
+  }
+
   loaded = load(options.files)
   team = starting_team(loaded, options.team)
   var app = App.new(loaded, team, Query { minimum: options.minimum })
