@@ -1,0 +1,215 @@
+// A slow, plain version of the program, written from README.md. It shares no code with it.
+import random
+
+pub const teams: List<Text> = ["THA", "MAS", "KOR"]
+
+// A landing is told from the side of the team whose half it's in, so it has no end. Depths go from
+// the net back, and lanes from that team's left.
+type Landing = half(team: Text, depth: Int, lane: Int) | net | out
+
+// With so few kinds, rallies often begin alike.
+table Code | title: Str {
+  sl       | "instep serve"
+  sd       | "drop serve"
+  rf       | "foot reception"
+  at       | "tap"
+}
+
+data Hit { team: Text, shirt: Int, code: Code, landing: Landing }
+
+// `score` has each team's points before the serve, in the order of the match line.
+pub data Point { score: Map<Text, Int>, set: Int, hits: List<Hit>, winner: Text }
+
+pub data Cup { points: List<Point> = [], shorthand: Text = "" }
+
+pub fn made_up_cup(seed: u64) -> Cup {
+  var rng = random.new(seed), cup = Cup {}
+  for team in teams { cup.shorthand += "team {team} {team}\n" }
+  for pair in [["THA", "MAS"], ["KOR", "THA"], ["MAS", "KOR"]] {
+    cup.shorthand += "match {pair[0]} {pair[1]} Cup\n"
+    for set in 1..=2 { cup.add_set(edit rng, pair, set) }
+  }
+
+  cup
+}
+
+// The teams may change ends before any rally, and the scout misses some.
+fn Cup.add_set(edit self, edit rng: random.Rng, pair: [Str; 2], set: Int) {
+  @shorthand += "set {set}\n"
+  var score = Map<Text, Int>()
+  for team in pair { score[team] = 0 }
+  for _ in 0..=rng.below(8) {
+    (near, winner) = (pair[rng.below(2)], pair[rng.below(2)])
+    hits = made_up_hits(edit rng, pair)
+    written = hits.map(hit => "{hit.team}{hit.shirt} {hit.code.name} {square(hit.landing, near)}")
+    @shorthand += "near {near}\n"
+    @shorthand += "{score.values()[0]}-{score.values()[1]} {written.join(", ")} > {winner}\n"
+    @points.push(Point { score, set, hits, winner })
+    score.get_or_insert(winner, 0) += 1 + rng.below(2)
+  }
+}
+
+fn made_up_hits(edit rng: random.Rng, pair: [Str; 2]) -> List<Hit> {
+  var hits = List<Hit>(), by = rng.below(2)
+  for number in 0..=rng.below(4) {
+    to = if number == 0 { 1 - by } else { rng.below(2) }
+    landing: Landing = match rng.below(8) {
+      0 => :net
+      1 => :out
+      else => :half(pair[to], rng.below(3), rng.below(3))
+    }
+
+    code = Code.all[rng.below(2) + if number == 0 { 0 } else { 2 }]
+    hits.push(Hit { team: pair[by], shirt: 1 + rng.below(2), code, landing })
+    by = to
+  }
+
+  hits
+}
+
+fn square(landing: Landing, near: Str) -> Text {
+  match landing {
+    :half(team, depth, lane) if team == near => "{["a", "b", "c"][lane]}{3 - depth}"
+    :half(_, depth, lane) => "{["c", "b", "a"][lane]}{4 + depth}"
+    :net => "net"
+    :out => "out"
+  }
+}
+
+// What the coach has asked for. `path` has the titles of the rows that he opened.
+pub data Coach {
+  team: Text = "THA",
+  opponent: Text? = none,
+  standing: Text = "any score",
+  from_points: Int = 0,
+  path: List<Text> = [],
+  by_player: Bool = false,
+  best_first: Bool = false,
+  minimum: Int = 2,
+}
+
+// `hit_at` is the position in each point of the touch that the line is about.
+pub data Line { title: Text, points: List<Point>, hit_at: Int, is_ours: Bool, won: Int }
+
+// The opponent, our points and theirs.
+fn Coach.view_of(self, point: Point) -> (Text, Int, Int)? {
+  ours = try point.score.get(@team)
+  other = try point.score.entry_list().first_where(entry => entry.key != @team)
+  (other.key, ours, other.value)
+}
+
+pub fn Coach.opponents(self) -> List<Text> { teams.filter(team => team != @team) }
+
+pub fn Coach.scores_reached(self, cup: Cup) -> List<Int> {
+  highest = cup.points.filter_map(point => @view_of(point)).map(((_, a, b)) => max(a, b))
+  Set.of(highest).keys().sorted()
+}
+
+fn Coach.wants(self, point: Point) -> Bool {
+  (opponent, ours, theirs) = @view_of(point) else return false
+  fits_standing = match @standing {
+    "ahead" => ours > theirs
+    "level" => ours == theirs
+    "behind" => ours < theirs
+    "within 2 points" => -2 <= ours - theirs <= 2
+    else => true
+  }
+
+  for at, title in @path {
+    hit = point.hits.get(at) else return false
+    if title != @name(hit, true) and title != @name(hit, false) { return false }
+  }
+
+  fits_standing and (@opponent else opponent) == opponent and max(ours, theirs) >= @from_points
+}
+
+fn Coach.name(self, hit: Hit, by_player: Bool) -> Text {
+  if by_player { return "{hit.team}{hit.shirt} {hit.code.title}" }
+  if hit.team == @team { "Our {hit.code.title}" } else { "Their {hit.code.title}" }
+}
+
+// `touch` is the title of the touch whose team the wins belong to.
+fn Coach.line(self, title: Str, touch: Str, hit_at: Int, points: List<Point>) -> Line {
+  is_ours = ["All", "Our", @team[..]].any(start => touch.starts_with(start))
+  won = points.count(point => (point.winner == @team) == is_ours)
+  Line { title, points, hit_at, is_ours, won }
+}
+
+fn Coach.branches(self, cup: Cup) -> List<Line> {
+  cup.points
+    .filter(point => @wants(point) and point.hits.size > @path.size)
+    .group_by(point => @name(point.hits[@path.size], @by_player))
+    .map((title, points) => @line(title, title, @path.size, points))
+}
+
+// How many of its team's ranked choices did better, and how many did worse.
+fn Coach.rivals(self, line: Line, branches: [Line]) -> (Int, Int) {
+  shares = branches
+    .filter(other => other.is_ours == line.is_ours and other.points.size >= @minimum)
+    .map(share)
+  (shares.count(other => other > share(line)), shares.count(other => other < share(line)))
+}
+
+fn share(line: Line) -> F64 { F64(100 * line.won) / F64(line.points.size) }
+
+fn Coach.rank(self, line: Line, branches: [Line]) -> Text {
+  if line.points.size < @minimum { return "too few" }
+  (better, worse) = @rivals(line, branches)
+  if better == 0 {
+    return if worse == 0 { "-" } else { "1 best" }
+  }
+
+  if worse == 0 { "{better + 1} worst" } else { "{better + 1}" }
+}
+
+fn Coach.counts(self, line: Line) -> Text {
+  counts = "{line.title} {line.points.size} {line.won}"
+  if line.points.size < @minimum { counts } else { "{counts} {share(line).round()}%" }
+}
+
+// Each line of the table, with its text.
+pub fn Coach.table(self, cup: Cup) -> List<(Line, Text)> {
+  here = cup.points.filter(point => @wants(point))
+  last = @path.last() else "All our rallies"
+  hit_at = max(@path.size - 1, 0)
+  var top: List<Line> = [@line(last, last, hit_at, here)]
+  if not @path.is_empty() {
+    top.push(@line("Ended here", last, hit_at, here.filter(point => point.hits.size == @path.size)))
+  }
+
+  branches = @branches(cup)
+  var sorted = branches.sorted_by(line => -line.points.size)
+  if @best_first {
+    sorted.sort_by(line => if line.points.size < @minimum { 1.0 } else { -share(line) })
+  }
+
+  sorted.sort_by(line => not line.is_ours)
+  top.map(line => (line, @counts(line)))
+    + sorted.map(line => (line, "{@counts(line)} {@rank(line, branches)}"))
+}
+
+// The court's 18 counts as they're read, from their back left, and then those of the net and out.
+pub fn Coach.court(self, line: Line) -> List<Int> {
+  var counts = List.filled(20, 0)
+  for point in line.points {
+    cell = match point.hits[line.hit_at].landing {
+      :half(team, depth, lane) if team == @team => 9 + 3 * depth + lane
+      :half(_, depth, lane) => 8 - 3 * depth - lane
+      :net => 18
+      :out => 19
+    }
+
+    counts[cell] += 1
+  }
+
+  counts
+}
+
+pub fn Coach.rally_list(self, line: Line) -> List<Text> {
+  line.points.map(point => {
+    (opponent, ours, theirs) = @view_of(point) else panic("a line only has our points")
+    last = @name(point.hits[point.hits.size - 1], true)
+    winner = if point.winner == @team { "ours" } else { "theirs" }
+    "{opponent} Cup {point.set} {ours}-{theirs} {last} {winner}"
+  })
+}
