@@ -66,6 +66,14 @@ test "a file that's missing is reported" {
   expect run_with(["gone.txt"]) == 1 and Stderr.out.contains("no such file")
 }
 
+test "a good file doesn't hide a bad one, before it or after it" {
+  Fs.files["wrong.txt"] = copy "set 1".bytes
+  Fs.files["latin1.txt"] = concat(["team CIV C", [0xf4], "te d'Ivoire"])
+  bad = each("wrong.txt", "latin1.txt", "gone.txt")
+  arguments: List<Text> = each([bad, "cup.txt"], ["cup.txt", bad])
+  expect run_with(arguments) == 1 and Stdout.out.is_empty() and Stderr.out.contains(bad)
+}
+
 test "a file with no rallies is reported" {
   Fs.files["cup.txt"] = []
   expect run_with(["cup.txt"]) == 1 and Stderr.out == "rallies: the files have no rallies\n"

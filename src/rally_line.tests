@@ -35,6 +35,34 @@ test "each kind has a code of its own" {
   expect Kind.from_code(kind.code) == kind
 }
 
+test "each code means what README.md says, and only a serve can begin a rally" {
+  (code, title) = each(
+    ("sl", "instep serve"),
+    ("si", "inside serve"),
+    ("ss", "sole serve"),
+    ("sd", "drop serve"),
+    ("rf", "foot reception"),
+    ("rt", "thigh reception"),
+    ("rc", "chest reception"),
+    ("rh", "head reception"),
+    ("fh", "high set"),
+    ("fq", "quick set"),
+    ("fw", "wide set"),
+    ("ar", "roll spike"),
+    ("as", "sunback spike"),
+    ("ac", "scissor spike"),
+    ("ah", "header"),
+    ("at", "tap"),
+    ("af", "free ball"),
+    ("bl", "leg block"),
+    ("bb", "back block"),
+  )
+  (as_first, as_second) = ("0-0 THA1 {code} net > THA", "0-0 THA1 sl net, MAS1 {code} out > THA")
+  (right, wrong) = if code.starts_with("s") { (as_first, as_second) } else { (as_second, as_first) }
+  expect read_line(right).touches.last()?.kind.title == title
+  expect read_line(wrong) fails Mistake { .. }
+}
+
 test "a line that can't be read says why" {
   (line, message) = each(
     ("0-0 THA1 sl b5", "a rally ends with its winner, as in > THA"),

@@ -87,6 +87,11 @@ test "every wrong rally is reported, and so are the matches after a wrong headin
   expect read_files([text]).problems.map(problem => problem.source.line_number) == [6, 8, 9, 12]
 }
 
+test "after a wrong heading, only team lines are checked until the next match" {
+  text = opening + "set x\nteam KOR Korea\nnear JPN\nteam JPN\n0-0 THA1\nmatch THA KOR\nnear JPN"
+  expect read_files([text]).problems.map(problem => problem.source.line_number) == [6, 9, 12]
+}
+
 test "a set can't be counted twice" {
   again = each(opening, "match MAS THA final\nset 1")
   [problem] = read_files([opening, again]).problems else panic("expected one problem")
@@ -118,6 +123,20 @@ test "no rally is left out without a problem being reported" (choices: List<u8>)
   reader = read_files([opening + lines.join("\n")])
   if reader.problems.is_empty() {
     expect reader.tournament.rallies.size == lines.count(line => line.contains(">"))
+  }
+}
+
+test "a rally with any word lost, doubled or garbled is the one problem, at its own line" {
+  lines = fixtures.two_matches.lines()
+  line_number = each(8, 9, 10, 13, 18, 19)
+  words = lines[line_number - 1].words().list()
+  for at, word in words {
+    for slip in ["", "{word} {word}", "{word}x", "x{word}"] {
+      line = "{words[..at].join(" ")} {slip} {words[at + 1..].join(" ")}"
+      text = "{lines[..line_number - 1].join("\n")}\n{line}\n{lines[line_number..].join("\n")}"
+      expect read_files([text]).problems.map(problem => problem.source)
+        == [Source { file: "file1", line_number, text: line }]
+    }
   }
 }
 
