@@ -27,4 +27,5 @@
 - The step's own row and "Ended here" have no rank, and no rate if they're too rare. On the first screen, the top row's wins are the chosen team's.
 - The court's shades are relative to its busiest zone inside the lines.
 - A filter keeps the open touches, even if no rally is left. Picking another team closes them and clears the opponent.
+- A filter's menu shows how many rallies the open step would have under each item. The team menu shows all of each team's rallies, whatever the filter.
 - The program exits with 1 if it can't use its files, its team or the terminal, and with 2 for a wrong command line.

@@ -5,7 +5,7 @@ import ./tournament { Tournament }
 
 pub type Action = take_side(team: Text) | apply(Filter)
 
-// `rallies` is how many the screen would have after picking this.
+// For a filter, `rallies` is how many the step would have under it. For a team, it's all of theirs.
 pub data Item { title: Text, rallies: Size, action: Action }
 
 pub data Menu { title: Text, items: List<Item>, selected: Size }

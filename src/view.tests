@@ -117,6 +117,12 @@ test "the score filters add to each other" {
   expect table_after(late)[0] == "All our rallies 2 0"
 }
 
+test "a filter's menu counts under the other filters, but the team menu counts everything" {
+  ahead = ["s", down, enter]
+  expect screen_after(ahead[..] + ["o"]).contains(each("all opponents 3", "Malaysia 1", "Korea 2"))
+  expect screen_after(ahead[..] + ["t"]).contains(each("Thailand 6", "Malaysia 4", "Korea 2"))
+}
+
 test "a filter that leaves nothing shows an empty step" {
   expect table_after([down, down, enter, "o", down, down, enter])
     == ["Their drop serve 0 0", "Ended here 0 0"]
