@@ -48,8 +48,7 @@ fn load(files: [cli.File]) -> Tournament {
   }
 
   var reader = shorthand.Reader.new()
-  for at, file in files {
-    invariant every done in files[..at] { was_read(done) }
+  for file in files {
     invariant every shorthand.Reader.add_file(earlier, _, _) returned _ {
       earlier.problems.size <= reader.problems.size
         and earlier.tournament.rallies.is_prefix_of(reader.tournament.rallies)

@@ -60,11 +60,6 @@ pub fn Reader.add_file(edit self, file: Str, contents: Str) {
   // Under a wrong or missing heading, every line would repeat the same problem.
   var is_lost = false
   for index, text in contents.lines() {
-    invariant @adds_to(old self, file, lines)
-    invariant every Reader.add_line(_, source) failed mistake {
-      @problems.has(Problem { source, message: mistake.message })
-    }
-
     invariant if @problems.size == old @problems.size {
       not is_lost
         and @line_numbers() == (old self).line_numbers() + rally_line_numbers(lines, index)

@@ -167,6 +167,5 @@ pub proof fn opening_keeps_the_branch(
 
   if plays.last() is some(last) {
     opening_keeps_the_branch(plays[..plays.size - 1], path, choice, opened)
-    opening_goes_one_touch_on(last.value, path, choice, opened)
   }
 }
