@@ -31,6 +31,9 @@ pub fn App.name_of(self, team: Str) -> Str {
 pub fn App.open_selected(edit self) {
   spec opened = (old @explorer).selected_row()
   claim @explorer.selected_row().shows_the_same_as(opened)
+  claim if opened.subject is :branch(choice) {
+    @explorer.query.path == old @explorer.query.path + [choice]
+  }
 
   match @explorer.selected_row().subject {
     :branch(choice) => @explorer.open(choice)
