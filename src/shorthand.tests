@@ -98,6 +98,12 @@ test "a set can't be counted twice" {
   expect problem.message.starts_with("this set was already read at file1:4.")
 }
 
+test "a spare space in its title doesn't make it another match" {
+  played = "\nset 1\nnear THA\n0-0 {ace}"
+  reader = read_files([teams + "match THA MAS Group A" + played, "match THA MAS Group  A" + played])
+  expect reader.problems.size == 1 and reader.tournament.rallies.size == 1
+}
+
 test "the score may skip rallies that the scout missed, but can't go back" {
   expect problems_in([opening + "0-0 {ace}4-2 {ace}"]).is_empty()
   expect problems_in([opening + "3-1 {ace}{each("3-1", "1-4", "5-0")} {ace}"])
