@@ -104,6 +104,43 @@ test "a spare space in its title doesn't make it another match" {
   expect reader.problems.size == 1 and reader.tournament.rallies.size == 1
 }
 
+// Ways to type a name that a reader would take for the same one.
+table Gap        | text: Str {
+  space          | " "
+  tab            | "\t"
+  no_break       | "\u{a0}"
+  ideographic    | "\u{3000}"
+  and_zero_width | " \u{200b}"
+}
+
+data Typing { gap: Gap, more_gaps: List<Gap>, in_capitals: Bool, splits_accents: Bool }
+
+fn Typing.of(self, name: Str) -> Text {
+  spare = @more_gaps.map(gap => gap.text).join("")
+  spaced = spare + name.replace(" ", spare + @gap.text) + spare
+  cased = if @in_capitals { unicode.upper(spaced) } else { spaced }
+  if @splits_accents { unicode.nfd(cased) } else { cased }
+}
+
+test "a set is a repeat exactly when its title has the same words" (one: Typing, other: Typing) {
+  titles = ["Équipe A regu 1", "Équipe A regu 2", "Equipe A regu 1", "Day 1 2", "Day 12"]
+  for first in titles {
+    for second in titles {
+      problems = read_files([
+        teams + "match THA MAS {one.of(first)}\nset 1",
+        "match MAS THA {other.of(second)}\nset 1",
+      ]).problems
+      expect problems.map(problem => problem.message.starts_with("this set was already read"))
+        == List.filled(Int(first == second), true)
+    }
+  }
+}
+
+test "a team can be declared again, however its name is typed" (one: Typing, other: Typing) {
+  name = "Côte d'Ivoire"
+  expect problems_in(["team CIV {one.of(name)}", "team CIV {other.of(name)}"]).is_empty()
+}
+
 test "the score may skip rallies that the scout missed, but can't go back" {
   expect problems_in([opening + "0-0 {ace}4-2 {ace}"]).is_empty()
   expect problems_in([opening + "3-1 {ace}{each("3-1", "1-4", "5-0")} {ace}"])
