@@ -19,7 +19,7 @@
 - The touch after one that lands on a square has to be by that half's team. Either team may play a ball from `net` or `out`.
 - The winner is taken as written, and the number of touches isn't checked, since a fault can end any rally.
 - A score may jump forward where the scout missed rallies, but can't go back. Sets may be of any length.
-- The same set of the same match, known by its teams and title, can only be loaded once.
+- The same set of the same match, known by its teams and title, can only be loaded once. Case, spacing and invisible characters don't make a title or a team's name a different one.
 - Teams that one file declares are known in the files after it. Codes and keywords may be in either case.
 - Lines end with LF or CR LF. Any other line break inside a line, such as a lone CR, is a mistake, even in a comment.
 - After a wrong or missing heading or an odd line break, only `team` lines are checked until the next `match` line. The lines between are checked once that mistake is mended.

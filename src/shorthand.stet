@@ -143,6 +143,12 @@ fn Reader.add_heading(edit self, keyword: Str, rest: Str, source: Source) {
   }
 }
 
+// Two names or titles are the same if they only differ in case, spacing or invisible characters.
+fn name_key(name: Str) -> Text {
+  visible = unicode.split_where(name, unicode.is_default_ignorable).join("")
+  unicode.name_key(unicode.words(visible).join(" "))
+}
+
 fn Reader.add_team(edit self, rest: Str) {
   (word, name) = first_word(rest)
   if name.is_empty() or not word.bytes.all(byte => byte.is_letter()) {
@@ -150,8 +156,7 @@ fn Reader.add_team(edit self, rest: Str) {
   }
 
   code = word.upper_ascii()
-  if @tournament.team_names.get(code) is some(earlier)
-      and unicode.name_key(earlier) != unicode.name_key(name) {
+  if @tournament.team_names.get(code) is some(earlier) and name_key(earlier) != name_key(name) {
     fail Mistake { message: "{code} already stands for {earlier}" }
   }
 
@@ -183,7 +188,7 @@ fn Reader.start_set(edit self, rest: Str, source: Source) {
 
   fixture = heading.fixture
   teams = [fixture.first, fixture.second].sorted()
-  key = SetKey { teams, title: unicode.name_key(fixture.title), number }
+  key = SetKey { teams, title: name_key(fixture.title), number }
   if @sets.get(key) is some(earlier) {
     fail Mistake {
       message: "this set was already read at {earlier.file}:{earlier.line_number}. "
