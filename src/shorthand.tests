@@ -47,6 +47,12 @@ test "no rally is hidden in a comment or a name by an odd line break" {
   expect problems_in([opening + "0-0 {ace}", whole_file]) == ["file2:1: {message}"]
 }
 
+test "a match that was run together on one line isn't taken for a title" {
+  day_two = "match MAS THA Group A set 1 near THA 0-0 THA1 sl b5 > THA 1-0 {ace}"
+  expect problems_in([opening + "0-0 {ace}", day_two])
+    == ["file2:1: there's a rally in this heading. Give each heading and rally a line of its own"]
+}
+
 test "a spare CR or a page break hides nothing at either end of a line" {
   reader = read_files([opening + "\x0c\n\r0-0 THA1 sl b5 > THA\r\r\n"])
   expect reader.problems.is_empty() and reader.tournament.rallies.size == 1
