@@ -53,6 +53,23 @@ test "a match that was run together on one line isn't taken for a title" {
     == ["file2:1: there's a rally in this heading. Give each heading and rally a line of its own"]
 }
 
+test "whichever lines are run together, every rally is loaded or there's a problem" {
+  lines = fixtures.two_matches.lines()
+  gap = each("", " ", "\t")
+  for start in 0..lines.size {
+    for end in start + 1..=lines.size {
+      joined = lines[start..end].join(gap)
+      reader = read_files(["{lines[..start].join("\n")}\n{joined}\n{lines[end..].join("\n")}"])
+      if reader.problems.is_empty() { expect reader.tournament.rallies.size == 6 }
+    }
+  }
+}
+
+test "a title can have a score, a square or an arrow" {
+  title = each("Final 2-1", "A1 > B2", "Group A > Final", "Court at B3", "> THA")
+  expect problems_in([teams + "match THA MAS {title}"]).is_empty()
+}
+
 test "a spare CR or a page break hides nothing at either end of a line" {
   reader = read_files([opening + "\x0c\n\r0-0 THA1 sl b5 > THA\r\r\n"])
   expect reader.problems.is_empty() and reader.tournament.rallies.size == 1
