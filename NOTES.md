@@ -22,6 +22,7 @@
 - The same set of the same match, known by its teams and title, can only be loaded once. Case, spacing and invisible characters don't make a title or a team's name a different one.
 - Teams that one file declares are known in the files after it. Codes and keywords may be in either case.
 - Lines end with LF or CR LF. Any other line break inside a line, such as a lone CR, is a mistake, even in a comment.
+- A team's name or a match's title can't hold the end of a rally, such as `sl b5 >`, since that's how lines that were run together show. A comment can.
 - After a wrong or missing heading or an odd line break, only `team` lines are checked until the next `match` line. The lines between are checked once that mistake is mended.
 - Ranks compare exact shares, so two choices with the same rounded rate may have different ranks. Equal shares have the same rank. If a team's ranked choices are all equal, or there's only one, the rank is a dash.
 - The step's own row and "Ended here" have no rank, and no rate if they're too rare. On the first screen, the top row's wins are the chosen team's.

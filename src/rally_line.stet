@@ -48,6 +48,15 @@ pub fn parse(take source: Source, occasion: Occasion) -> Rally {
   Rally { occasion, score, touches, winner, source }
 }
 
+// Whether the text has the end of a rally anywhere in it, as in "sl b5 >".
+pub fn has_ending(text: Str) -> Bool {
+  pieces = text.split('>').list()
+  pieces[..pieces.size - 1].any(piece => {
+    [.., code, place] = piece.words().list() else return false
+    Kind.from_code(code) is not none and Mark.parse(place) is not none
+  })
+}
+
 // Returns the first word, and what follows it without the space between them.
 pub fn first_word(text: Str) -> (Str, Str) {
   trimmed = text.trim()

@@ -131,6 +131,13 @@ fn has_odd_break(line: Str) -> Bool {
 }
 
 fn Reader.add_heading(edit self, keyword: Str, rest: Str, source: Source) {
+  // A name or a title takes the rest of its line, so it would swallow lines that were run together.
+  if keyword is "team" | "match" and rally_line.has_ending(rest) {
+    fail Mistake {
+      message: "there's a rally in this heading. Give each heading and rally a line of its own",
+    }
+  }
+
   match keyword {
     "team" => @add_team(rest)
     "match" => @start_match(rest)
