@@ -101,6 +101,11 @@ test "a team plays the ball in its own half, off the net or outside the lines" {
   expect mistake_in("0-0 THA1 sl net, MAS2 rf out, MAS1 af b2 > MAS") == "no mistake"
 }
 
+test "a slip in a shirt number can't put a fourth player on the court" {
+  line = "0-0 THA1 sl a6, MAS1 rf b5, MAS2 fh b4, MAS3 ar b3, THA3 bl b5, MAS22 rf out > THA"
+  expect mistake_in(line) == "MAS has more than 3 players in this rally: 1, 2, 3, 22"
+}
+
 test "any text is a rally or a mistake" (text: Text) {
   _ = mistake_in(text)
   _ = mistake_in("0-0 {text} sl b5 > THA")
