@@ -11,12 +11,15 @@ const letters = ascii_set_where(c => c is 'a'..='z' | 'A'..='Z')
 
 pub fn without_comment(line: Str) -> Str { line.cut('#').0.trim() }
 
-// There's one serve, which comes first and doesn't land in the server's half, and nobody plays a
-// ball that landed in the other team's half.
+// There's one serve, which comes first and doesn't land in the server's half, nobody plays a ball
+// that landed in the other team's half, and each team has three players at most.
 pub spec fn could_be_played(touches: [Touch], near: Slot) -> Bool {
   touches.size > 0
     and not lands_in_half_of(touches[0].mark, touches[0].by == near)
     and (every at, touch in touches { touch.kind.is_serve == (at == 0) })
+    and (every team in Slot.all {
+      Set.of(touches.filter(touch => touch.by == team).map(touch => touch.shirt)).size <= 3
+    })
     and every at in 1..touches.size {
       not lands_in_half_of(touches[at - 1].mark, touches[at].by != near)
     }

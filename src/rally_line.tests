@@ -106,6 +106,16 @@ test "a slip in a shirt number can't put a fourth player on the court" {
   expect mistake_in(line) == "MAS has more than 3 players in this rally: 1, 2, 3, 22"
 }
 
+test "any three players of each team may touch the ball, in any order" (
+  thai_shirts: [u8; 3],
+  malaysian_shirts: [u8; 3],
+  turns: List<u8>,
+) {
+  players = thai_shirts.map(shirt => "THA{shirt}") + malaysian_shirts.map(shirt => "MAS{shirt}")
+  touches = (players + turns.map(turn => players[turn % 6])).map(player => "{player} rf net")
+  expect mistake_in("0-0 {players[0]} sl net, {touches.join(", ")} > THA") == "no mistake"
+}
+
 test "any text is a rally or a mistake" (text: Text) {
   _ = mistake_in(text)
   _ = mistake_in("0-0 {text} sl b5 > THA")
