@@ -89,7 +89,7 @@ The numbers are those of the rules in NOTES.md. The first five are proved of the
 3. Each touch's zone is the one that the chosen team saw from its end in that rally. The same shot from the other end gets the same zone, and different squares never share one. A row's court counts that row's own touch in each of its rallies, or the serve in the first screen's top row.
 4. Each row has the wins of the team that made its touch, and each branch has its own rank among that team's. A choice has no rate and is marked too rare exactly when it's under the minimum, and leaving out the rare choices changes no other's rank. Best means that no ranked choice of that team won a larger share and some won a smaller one, and worst is the reverse.
 5. A row has all of the chosen team's rallies that fit the filter, the open touches and the row itself, in the scout's order, and no others. The score, the winner and the opponent are read from that team's side. Each rally keeps its players, its match, its set, and the file and line that it came from.
-6. The screen only opens if every file was read and no line was reported. Every line was then accepted as a blank, a comment, a heading or a rally, and each file's rallies were loaded once and in order. A line that's found wrong is reported with its own file and number. No rally is loaded unless it has one serve, which comes first and doesn't land in the server's half, and nobody plays a ball that landed in the other team's half.
+6. The screen only opens if every file was read and no line was reported. Every line was then accepted as a blank, a comment, a heading or a rally, and each file's rallies were loaded once and in order. A line that's found wrong is reported with its own file and number. No rally is loaded unless it has one serve, which comes first and doesn't land in the server's half, nobody plays a ball that landed in the other team's half, and neither team has more than three players in it.
 
 ## What's only tested
 - **What the shorthand's words mean.** That covers splitting a line into words, and turning those into a score, a player, a kind, a square and a winner, and the headings into a match, a set and ends. So rule 3 is proved from the squares and ends that were read.

@@ -7,6 +7,8 @@ import ./tournament { Fixture, Kind, Occasion, Rally, Score, Slot, Source, Touch
 // What's wrong with a line, in words for the scout.
 pub data Mistake { message: Text }
 
+const team_size = 3
+
 const letters = ascii_set_where(c => c is 'a'..='z' | 'A'..='Z')
 
 pub fn without_comment(line: Str) -> Str { line.cut('#').0.trim() }
@@ -17,12 +19,15 @@ pub spec fn could_be_played(touches: [Touch], near: Slot) -> Bool {
   touches.size > 0
     and not lands_in_half_of(touches[0].mark, touches[0].by == near)
     and (every at, touch in touches { touch.kind.is_serve == (at == 0) })
-    and (every team in Slot.all {
-      Set.of(touches.filter(touch => touch.by == team).map(touch => touch.shirt)).size <= 3
-    })
+    and players_of(:first, touches) <= 3
+    and players_of(:second, touches) <= 3
     and every at in 1..touches.size {
       not lands_in_half_of(touches[at - 1].mark, touches[at].by != near)
     }
+}
+
+spec fn players_of(team: Slot, touches: [Touch]) -> Int {
+  Set.of(touches.filter(touch => touch.by == team).map(touch => touch.shirt)).size
 }
 
 spec fn lands_in_half_of(mark: Mark, is_near_team: Bool) -> Bool {
@@ -48,6 +53,8 @@ pub fn parse(take source: Source, occasion: Occasion) -> Rally {
 
   check_serve(touches, occasion)
   check_halves(touches, occasion)
+  check_players(touches, :first, occasion.fixture)
+  check_players(touches, :second, occasion.fixture)
   Rally { occasion, score, touches, winner, source }
 }
 
@@ -117,11 +124,28 @@ fn check_serve(touches: [Touch], occasion: Occasion) {
 
 // Either team may play a ball that came off the net or went outside the lines.
 fn check_halves(touches: [Touch], occasion: Occasion) {
+  claim succeeds == every at in 1..touches.size {
+    not lands_in_half_of(touches[at - 1].mark, touches[at].by != occasion.near)
+  }
+
   for at in 1..touches.size {
     by = touches[at].by
     if touches[at - 1].mark is :square(square) and square.end() != occasion.end_of(by) {
       team = occasion.fixture.team(by)
       fail Mistake { message: "touch {at + 1} is by {team}, but the ball is in the other half" }
+    }
+  }
+}
+
+// Substitutes only come on between rallies.
+fn check_players(touches: [Touch], team: Slot, fixture: Fixture) {
+  claim fails == (players_of(team, touches) > 3)
+
+  shirts = Set.of(touches.filter(touch => touch.by == team).map(touch => touch.shirt))
+  if shirts.size > team_size {
+    fail Mistake {
+      message: "{fixture.team(team)} has more than {team_size} players in this rally: "
+        + shirts.map(shirt => "{shirt}").join(", "),
     }
   }
 }
