@@ -74,6 +74,12 @@ test "a good file doesn't hide a bad one, before it or after it" {
   expect run_with(arguments) == 1 and Stdout.out.is_empty() and Stderr.out.contains(bad)
 }
 
+test "a line that isn't UTF-8 is reported with its number" {
+  Fs.files["more.txt"] = concat(["# Day two\nteam CIV C", [0xf4], "te d'Ivoire\n"])
+  expect run_with(["cup.txt", "more.txt"]) == 1
+  expect Stderr.out == "more.txt:2: this line isn't UTF-8 text. Save the file as UTF-8\n"
+}
+
 test "a file with no rallies is reported" {
   Fs.files["cup.txt"] = []
   expect run_with(["cup.txt"]) == 1 and Stderr.out == "rallies: the files have no rallies\n"
