@@ -80,6 +80,16 @@ test "a line that isn't UTF-8 is reported with its number" {
   expect Stderr.out == "more.txt:2: this line isn't UTF-8 text. Save the file as UTF-8\n"
 }
 
+type NotAscii = u8 where it >= 0x80
+
+test "a stray byte anywhere in a file is reported at its own line" (place: u16, stray: NotAscii) {
+  cup = fixtures.two_matches.replace("\n", each("\n", "\r\n"))
+  at = place % (cup.size + 1)
+  Fs.files["cup.txt"] = concat([cup[..at], [u8(stray)], cup[at..]])
+  expect run_with(["cup.txt"]) == 1
+  expect Stderr.out.starts_with("cup.txt:{cup[..at].count("\n") + 1}: ")
+}
+
 test "a file with no rallies is reported" {
   Fs.files["cup.txt"] = []
   expect run_with(["cup.txt"]) == 1 and Stderr.out == "rallies: the files have no rallies\n"
