@@ -21,6 +21,7 @@
 - A score may jump forward where the scout missed rallies, but can't go back. Sets may be of any length.
 - The same set of the same match, known by its teams and title, can only be loaded once. Case, spacing and invisible characters don't make a title or a team's name a different one.
 - Teams that one file declares are known in the files after it. Codes and keywords may be in either case.
+- Files are UTF-8. One that isn't is reported at the first line that shows it. Other mistakes are only listed once every file can be read.
 - Lines end with LF or CR LF. Any other line break inside a line, such as a lone CR, is a mistake, even in a comment.
 - A team's name or a match's title can't hold the end of a rally, such as `sl b5 >`, since that's how lines that were run together show. A comment can.
 - After a wrong or missing heading or an odd line break, only `team` lines are checked until the next `match` line. The lines between are checked once that mistake is mended.

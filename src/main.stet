@@ -38,7 +38,7 @@ fn load(files: [cli.File]) -> Tournament {
   }
 
   claim before shorthand.Reader.add_file(_, _, contents) {
-    last io.read_text returned text and text == contents
+    last io.read returned bytes and bytes == contents.bytes
   }
 
   claim if succeeds {
@@ -54,7 +54,8 @@ fn load(files: [cli.File]) -> Tournament {
         and earlier.tournament.rallies.is_prefix_of(reader.tournament.rallies)
     }
 
-    contents = io.read_text(file.path()) catch e { fail Failure { message: "rallies: {e}" } }
+    bytes = io.read(file.path()) catch e { fail Failure { message: "rallies: {e}" } }
+    contents = bytes.utf8() else fail not_utf8(file.text(), bytes)
     reader.add_file(file.text(), contents)
   }
 
@@ -63,6 +64,14 @@ fn load(files: [cli.File]) -> Tournament {
   }
 
   reader.tournament
+}
+
+// Only the first such line is named, since in another encoding any number of them could be.
+fn not_utf8(file: Str, bytes: [u8]) -> Failure {
+  at = bytes.split('\n').list().find_where(line => line.utf8() is none)
+    else panic("a file is UTF-8 if all of its lines are")
+
+  Failure { message: "{file}:{at + 1}: this line isn't UTF-8 text. Save the file as UTF-8" }
 }
 
 spec fn was_read(file: cli.File) -> Bool {
