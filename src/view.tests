@@ -117,6 +117,14 @@ test "the score filters add to each other" {
   expect table_after(late)[0] == "All our rallies 2 0"
 }
 
+test "long names don't push a filter off the screen" {
+  shorthand = fixtures.two_matches
+    .replace("Thailand", "Lao People's Democratic Republic")
+    .replace("Korea", "Islamic Republic of Iran")
+  keys = ["o", down, down, enter, "s", down, enter, "l", down, down, enter]
+  expect screen_after(keys, shorthand).contains("· ahead · from 8 points\n")
+}
+
 test "a filter's menu counts under the other filters, but the team menu counts everything" {
   ahead = ["s", down, enter]
   expect screen_after(ahead[..] + ["o"]).contains(each("all opponents 3", "Malaysia 1", "Korea 2"))
