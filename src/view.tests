@@ -125,6 +125,30 @@ test "long names don't push a filter off the screen" {
   expect screen_after(keys, shorthand).contains("· ahead · from 8 points\n")
 }
 
+type NameSize = Int where 1 <= it <= 80
+
+test "the teams, the filters, the score and the winner show, whatever their length" (
+  our_size: NameSize,
+  their_size: NameSize,
+  points: u8,
+) {
+  letter = each("x", "韓")
+  (us, them) = (letter.repeat(our_size), letter.repeat(their_size))
+  score = "{Int(points) + 2}-{points}"
+  shorthand =
+    "team THA {us}\nteam MAS {them}\nmatch THA MAS\nset 1\nnear THA\n" + "{score} THA1 sl net > MAS"
+  filters = ["o", down, enter, "s", down.repeat(4), enter, "l", down, enter].join("")
+  expect screen_after([filters, "r"], shorthand).contains(" 1 {score} THA1 instep serve theirs")
+
+  // A team may go by its name or its code.
+  screen = screen_after([filters, "r", enter], shorthand).replace("THA ", "{us} ")
+  named = screen.replace("MAS", them)
+  expect named.starts_with(
+    "{us} against {them} · within 2 points · from {Int(points) + 2} points\n"
+  )
+  expect named.contains("╭ {them}, set 1, at {score}: their point")
+}
+
 test "a filter's menu counts under the other filters, but the team menu counts everything" {
   ahead = ["s", down, enter]
   expect screen_after(ahead[..] + ["o"]).contains(each("all opponents 3", "Malaysia 1", "Korea 2"))
