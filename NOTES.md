@@ -30,4 +30,5 @@
 - The court's shades are relative to its busiest zone inside the lines.
 - A filter keeps the open touches, even if no rally is left. Picking another team closes them and clears the opponent.
 - A filter's menu shows how many rallies the open step would have under each item. The team menu shows all of each team's rallies, whatever the filter.
+- In the top line and a rally's title, a team goes by its code if its name would push out a filter, the score or the winner. Long text in a table ends in "…", and so does a scout's line that needs over five rows.
 - The program exits with 1 if it can't use its files, its team or the terminal, and with 2 for a wrong command line.

@@ -1,4 +1,5 @@
 // The state of the interface, and what the coach can do to it.
+import unicode
 import ./explorer { Explorer, Query }
 import ./filter { Filter }
 import ./menu { Action, Menu }
@@ -25,6 +26,12 @@ pub fn App.new(take tournament: Tournament, team: Str, query: Query = Query {}) 
 
 pub fn App.name_of(self, team: Str) -> Str {
   @tournament.team_names.get(team) else panic("every team is declared")
+}
+
+// A team goes by its code where its name won't fit. A name that was cut short might be another's.
+pub fn App.name_within(self, team: Str, columns: Int) -> Text {
+  name = @name_of(team)
+  if unicode.display_width(name) <= columns { name } else { team }
 }
 
 // A row that isn't a branch has no next step, so it opens on to its rallies.

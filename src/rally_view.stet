@@ -1,6 +1,7 @@
 // The original rallies behind a row: a list of them, and one of them touch by touch. Each function
 // draws its screen, and returns the screen to show next.
 import extra/term_ui as ui
+import extra/tui
 import ./app { App, Screen }
 import ./court_view
 import ./keys { is_back_pressed, is_open_pressed }
@@ -11,7 +12,7 @@ const rally_columns = [
   ui.TableColumn { title: "Opponent" },
   ui.TableColumn { title: "Match" },
   ui.TableColumn { title: "Set", width: :fixed(3) },
-  ui.TableColumn { title: "Score", width: :fixed(5) },
+  ui.TableColumn { title: "Score", width: :fit },
   ui.TableColumn { title: "Last touch", width: :fixed(22) },
   ui.TableColumn { title: "Point", width: :fixed(6) },
 ]
@@ -24,6 +25,9 @@ const touch_columns = [
 
 // So that a very long rally's line leaves room for its touches.
 const max_quoted_rows = 5
+
+// A panel's title has a corner and a space on each side.
+const title_margins = 4
 
 pub fn list(app: App, was_selected: Size) -> Screen {
   row = app.explorer.selected_row()
@@ -57,17 +61,18 @@ fn rally_cell(app: App, play: Play, column: Size) -> Text {
 
 pub fn replay(app: App, rally: Size, was_selected: Size) -> Screen {
   play = app.explorer.selected_row().plays[rally].value
-  title = "{app.name_of(play.opponent)}, set {play.set_number}, at {score(play)}: {play.winner.word} point"
   var selected = was_selected
   ui.row(height: :fill, gap: 1, () => {
-    ui.panel(title, width: :fill, height: :fill, () => {
-      selected = ui.table_list(
-        "touches",
-        touch_columns,
-        play.shots.size,
-        was_selected,
-        (at, column) => { ui.label(touch_cell(play.shots[at], at, column)) },
-      )
+    ui.with_size((columns, _) => {
+      ui.panel(replay_title(app, play, columns - title_margins), height: :fill, () => {
+        selected = ui.table_list(
+          "touches",
+          touch_columns,
+          play.shots.size,
+          was_selected,
+          (at, column) => { ui.label(touch_cell(play.shots[at], at, column)) },
+        )
+      })
     })
 
     shot = play.shots[selected]
@@ -81,6 +86,11 @@ pub fn replay(app: App, rally: Size, was_selected: Size) -> Screen {
   )
   ui.column(height: :at_most(max_quoted_rows), () => ui.text(source.text))
   if is_back_pressed() { :rallies(rally) } else { :replay(rally, selected) }
+}
+
+fn replay_title(app: App, play: Play, columns: Int) -> Text {
+  rest = ", set {play.set_number}, at {score(play)}: {play.winner.word} point"
+  app.name_within(play.opponent, columns - tui.display_width(rest)) + rest
 }
 
 fn touch_cell(shot: Shot, at: Size, column: Size) -> Text {

@@ -8,8 +8,8 @@ import ./step { Choice }
 import ./step_view
 
 pub fn show(edit app: App) {
-  ui.label(" {scope(app)}", style: Style { bold: true })
-  ui.with_size(height: :fixed(1), (columns, _) => {
+  ui.with_size(height: :fixed(2), (columns, _) => {
+    ui.label(" {scope(app, columns - 1)}", style: Style { bold: true })
     ui.label(" {trail(app.explorer.query.path, columns - 1)}")
   })
 
@@ -27,11 +27,18 @@ pub fn show(edit app: App) {
   menu_view.show(edit app)
 }
 
-fn scope(app: App) -> Text {
-  filter = app.explorer.query.filter
-  opponent = if filter.opponent is some(code) { app.name_of(code) } else { "all opponents" }
-  teams = "{app.name_of(app.explorer.team)} against {opponent}"
-  "{teams} · {filter.standing.title} · {filter.part_of_set()}"
+// This is the only place that shows the filters, so the names get the room that those leave.
+fn scope(app: App, columns: Int) -> Text {
+  (team, filter) = (app.explorer.team, app.explorer.query.filter)
+  scores = "{filter.standing.title} · {filter.part_of_set()}"
+  opponent: Text = if filter.opponent is some(code) {
+    app.name_within(code, columns - tui.display_width("{team} against  · {scores}"))
+  } else {
+    "all opponents"
+  }
+
+  rest = " against {opponent} · {scores}"
+  app.name_within(team, columns - tui.display_width(rest)) + rest
 }
 
 // The touches that are open. If they don't fit, the earliest are left out.

@@ -203,6 +203,12 @@ test "a rally opens at the row's touch, from our side, above the scout's line" {
   expect screen.contains("cup.txt:18\n3-8 THA4 sl c1, KOR2 rh b3, KOR3 at b4 > KOR\n")
 }
 
+test "in a rally, the court follows the selected touch" {
+  keys = [down, "r", down, enter, down, down]
+  expect ui.highlighted_text(frame_after(keys)).contains("MAS2 high set")
+  expect screen_after(keys).contains("╮ MAS2 high set\n")
+}
+
 test "going back from a rally finds everything as it was" {
   expect frame_after([down, "r", down, enter, down, left]).runs()
     == frame_after([down, "r", down]).runs()
