@@ -51,18 +51,23 @@ pub fn App.open_selected(edit self) {
 pub fn App.list_rallies(edit self) { @screen = :rallies(0) }
 
 pub fn App.pick(edit self, action: Action) {
+  claim identical(@tournament, old @tournament)
+
   // A filter changes nothing else about the table.
   claim if action is :apply(filter) {
     @explorer.query == Query { ..old @explorer.query, filter }
       and identical(@explorer.plays, old @explorer.plays)
   }
 
-  // Nothing is left over from the other team's side.
+  // Nothing is left over from the other team's side, and the score's filters are kept.
   claim if action is :take_side(team) and team != old @explorer.team {
     @explorer.team == team
       and identical(@explorer.plays, play.plays_of(@tournament.rallies, team))
-      and @explorer.query.path.is_empty()
-      and @explorer.query.filter.opponent is none
+      and @explorer.query == Query {
+        ..old @explorer.query,
+        filter: Filter { ..old @explorer.query.filter, opponent: none },
+        path: [],
+      }
   }
 
   @menu = none

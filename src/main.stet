@@ -8,6 +8,7 @@ import terminal
 import extra/term_ui as ui
 import ./app { App }
 import ./explorer { Query }
+import ./play
 import ./ranking { Minimum }
 import ./shorthand
 import ./tournament { Tournament }
@@ -31,14 +32,21 @@ const time_to_stop = 5s
 type Failure { message: Text }
 
 // One wrong line stops the program, since leaving it out would quietly change the counts.
-fn load(files: [cli.File]) -> Tournament {
-  // Each file is read, and goes to the reader whole.
-  claim if succeeds {
-    every file in files { was_read(file) }
+fn load(files: Files) -> Tournament {
+  // Each file goes to the reader once and in order, whole and under its own name.
+  claim if succeeds { shorthand.Reader.add_file.calls.size == files.size }
+
+  claim before shorthand.Reader.add_file(_, name, contents) {
+    last io.read(path) returned bytes
+      and bytes == contents.bytes
+      and files.get(shorthand.Reader.add_file.calls.size) is some(file)
+      and name == file.text()
+      and path == file.path()
   }
 
-  claim before shorthand.Reader.add_file(_, _, contents) {
-    last io.read returned bytes and bytes == contents.bytes
+  // Nothing is added to what the reader loaded, and nothing is taken away.
+  claim if succeeds {
+    any shorthand.Reader.add_file(reader, _, _) returned _ { identical(reader.tournament, result) }
   }
 
   claim if succeeds {
@@ -48,7 +56,12 @@ fn load(files: [cli.File]) -> Tournament {
   }
 
   var reader = shorthand.Reader.new()
-  for file in files {
+  for at, file in files {
+    invariant shorthand.Reader.add_file.calls.size == at
+    invariant at == 0 or any shorthand.Reader.add_file(latest, _, _) returned _ {
+      identical(latest.tournament, reader.tournament)
+    }
+
     invariant every shorthand.Reader.add_file(earlier, _, _) returned _ {
       earlier.problems.size <= reader.problems.size
         and earlier.tournament.rallies.is_prefix_of(reader.tournament.rallies)
@@ -74,11 +87,9 @@ fn not_utf8(file: Str, bytes: [u8]) -> Failure {
   Failure { message: "{file}:{at + 1}: this line isn't UTF-8 text. Save the file as UTF-8" }
 }
 
-spec fn was_read(file: cli.File) -> Bool {
-  any shorthand.Reader.add_file(_, name, _) returned _ { name == file.text() }
-}
-
 fn starting_team(loaded: Tournament, asked: Text?) -> Text {
+  claim if succeeds and asked is some(word) { result == word.upper_ascii() }
+
   first = loaded.rallies.first() else fail Failure { message: "rallies: the files have no rallies" }
   word = asked else return first.occasion.fixture.first
   code = word.upper_ascii()
@@ -106,6 +117,15 @@ fn run_on_screen(edit app: App) -> ui.Ending {
 fn explore(options: Options) -> ui.Ending {
   claim before run_on_screen(app) {
     last load returned loaded and identical(app.tournament, loaded)
+  }
+
+  // It opens on what the command line asked for, with nothing filtered out.
+  claim before load(files) { identical(files, options.files) }
+  claim before run_on_screen(app) {
+    last starting_team(_, options.team) returned team
+      and app.explorer.team == team
+      and app.explorer.query == Query { minimum: options.minimum }
+      and identical(app.explorer.plays, play.plays_of(app.tournament.rallies, team))
   }
 
   loaded = load(options.files)
