@@ -1,10 +1,15 @@
 # Notes
 
 ## Open questions
-- **What does the scout's shorthand look like?** SPEC.md gives none, so README.md defines one. A touch's zone is where it sent the ball.
+- **What does the scout's shorthand look like?** SPEC.md gives none, so README.md defines one. A touch's zone is where it sent the ball. No real scout's file has been tried.
 - **How rare is too rare?** A choice needs 10 rallies, unless the coach sets another number.
 - **Whose point is "won the point"?** A touch's wins are those of the team that made it, so the other team's best choice is the one that hurts the chosen team most.
-- **May an original rally show the scout's own squares?** Its touches and its court are shown from the chosen team's side. The scout's line is quoted under them, unchanged and labeled, so that it can be checked against the file.
+- **May an original rally show the scout's own squares?** Its touches and its court are shown from the chosen team's side. The scout's line is quoted under them, unchanged and labeled, so that it can be checked against the file. SPEC.md says "always", so the alternative is to show only its file and line.
+- **Should different opponents' players be ranked against each other?** They are, so in the sample Malaysia's best serve is second to Korea's until Malaysia is picked. The alternative is a best and a worst for each opponent.
+- **Should a rally be checked against the rest of the game's rules?** A serve that goes out and wins, a team that plays its own serve off the net, and play that goes on after a fourth touch all load as written. Refusing them would catch more slips, but also rallies that a fault decided. A wrong winner only shows if the next score contradicts it.
+- **Should the program know when the teams change ends?** It trusts the `near` lines. A forgotten one only shows at the next serve that lands on a square, so a rally before that, played on from `net` or `out`, can be mirrored unnoticed. Knowing would take the tournament's rules.
+- **Are two codes with one name the same team?** They're taken as two, such as a men's and a women's team. So if two scouts write MAS and MYS, Malaysia's rallies are split, and a match that both scouted counts twice for its opponent. The alternative is to refuse the second code.
+- **Should every mistake be listed in one run?** After a wrong heading the rest of that match waits for the next run, as described below. Listing it all would often repeat one mistake for every rally.
 
 ## Rules that must always hold
 1. The rallies at any step are those that ended there plus those in its branches. None is lost or counted twice, and the same goes for either team's points. The Won column needn't add up, since each row shows the points of the team that made its touch, and the rest of its rallies are the other team's.
@@ -25,7 +30,7 @@
 - Lines end with LF or CR LF. Any other line break inside a line, such as a lone CR, is a mistake, even in a comment.
 - A team's name or a match's title can't hold the end of a rally, such as `sl b5 >`, since that's how lines that were run together show. A comment can.
 - After a wrong or missing heading or an odd line break, only `team` lines are checked until the next `match` line. The lines between are checked once that mistake is mended.
-- Ranks compare exact shares, so two choices with the same rounded rate may have different ranks. Equal shares have the same rank. If a team's ranked choices are all equal, or there's only one, the rank is a dash.
+- Ranks compare exact shares, so two choices with the same rounded rate may have different ranks. Equal shares have the same rank. If a side's ranked choices are all equal, or there's only one, the rank is a dash.
 - The step's own row and "Ended here" have no rank, and no rate if they're too rare. On the first screen, the top row's wins are the chosen team's.
 - The court's shades are relative to its busiest zone inside the lines.
 - A filter keeps the open touches, even if no rally is left. Picking another team closes them and clears the opponent.

@@ -29,7 +29,7 @@ Give it one file or several. It wants a terminal of 80 by 24 or more.
 ```
 The first row is the step that's open, and the Rallies under it add up to its own. Won and Rate belong to the team that made the touch, so Won needn't add up where the next touch is the other team's. Here our 41 points are the 14 that ended at the serve, plus the 8, 7, 6 and 6 that they received but didn't win.
 
-Each team's choices are ranked apart, and one that was seen in fewer than 10 rallies has only its counts. The court shows where the selected row's touches landed. Our half is always at the bottom, and left and right are ours in both halves.
+Our choices are ranked apart from theirs. Theirs are those of all opponents together, even by player, unless you pick one. A choice that was seen in fewer than 10 rallies has only its counts. The court shows where the selected row's touches landed. Our half is always at the bottom, and left and right are ours in both halves.
 
 | Key | What it does |
 |-|-|
@@ -87,12 +87,12 @@ The numbers are those of the rules in NOTES.md. The first five are proved of the
 1. Each rally at a step is in exactly one of the rows under it, so the Rallies column adds up. So do either team's points, counting the rallies that one team didn't win as the other's. The Won column itself needn't.
 2. Opening a branch gives a step with the same rallies, the same counts and the same touches for its court.
 3. Each touch's zone is the one that the chosen team saw from its end in that rally. The same shot from the other end gets the same zone, and different squares never share one. A row's court counts that row's own touch in each of its rallies, or the serve in the first screen's top row.
-4. Each row has the wins of the team that made its touch, and each branch has its own rank among that team's. A choice has no rate and is marked too rare exactly when it's under the minimum, and leaving out the rare choices changes no other's rank. Best means that no ranked choice of that team won a larger share and some won a smaller one, and worst is the reverse.
+4. Each row has the wins of the team that made its touch, and each branch has its own rank among its side's. The sides are the chosen team, and all of the opponents that the filter keeps. A choice has no rate and is marked too rare exactly when it's under the minimum, and leaving out the rare choices changes no other's rank. Best means that no ranked choice of that side won a larger share and some won a smaller one, and worst is the reverse.
 5. A row has all of the chosen team's rallies that fit the filter, the open touches and the row itself, in the scout's order, and no others. The score, the winner and the opponent are read from that team's side. Each rally keeps its players, its match, its set, and the file and line that it came from.
-6. The screen only opens if every file was read and no line was reported. Every line was then accepted as a blank, a comment, a heading or a rally, and each file's rallies were loaded once and in order. A line that's found wrong is reported with its own file and number. No rally is loaded unless it has one serve, which comes first and doesn't land in the server's half, nobody plays a ball that landed in the other team's half, and neither team has more than three players in it.
+6. The screen only opens if every file was read and no line was reported. Every line was then accepted as a blank, a comment, a heading or a rally, and each file's rallies were loaded once and in order, with no others. Here a rally is a line that begins with a digit. A line that's found wrong is reported with its own file and number. No rally is loaded unless it has one serve, which comes first and doesn't land in the server's half, nobody plays a ball that landed in the other team's half, and neither team has more than three players in it.
 
 ## What's only tested
 - **What the shorthand's words mean.** That covers splitting a line into words, and turning those into a score, a player, a kind, a square and a winner, and the headings into a match, a set and ends. So rule 3 is proved from the squares and ends that were read.
-- **The rest of rule 6.** That a right line is accepted, and that the other mistakes are found, such as an unknown word, a score that goes back or a set that's loaded twice. Also which lines go unchecked under a wrong heading, and printing the reports.
+- **The rest of rule 6.** That a right line is accepted, and that the other mistakes are found, such as an unknown word, a score that goes back, a set that's loaded twice, a rally that has run into a heading or the line that isn't UTF-8. Also which lines go unchecked under a wrong heading, and printing the reports.
 - **The screen.** The keys, going back, what the menus offer, that `p` splits the branches by player, the order of the rows and all drawing, including which way up the court is and which row it's drawn for. A test explores made-up tournaments by the keys, and compares the table, the court and the list of rallies with a plain model's.
 - **That it doesn't crash.** A script also runs the built program on 100,000 rallies.

@@ -236,6 +236,13 @@ test "p tells players apart, and a player's branch can be opened" {
     == ["THA4 instep serve 1 0", "Ended here 0 0", "Their head reception 1 1 too few"]
 }
 
+test "by player, the opponents' players are ranked together, unless one opponent is picked" {
+  expect screen_after(["p"], fixtures.sample)
+    .contains(each("KOR1 instep serve 11 8 73% 1 best ┃", "MAS1 instep serve 36 25 69% 2 ┃"))
+  expect table_after(["p", "o", down, enter], fixtures.sample)
+    .has("MAS1 instep serve 36 25 69% 1 best")
+}
+
 test "+ and - move the line for too few, which stops at one rally" {
   expect table_after(["--"], fixtures.sample).has("Their sole serve 8 4 50% 2")
   expect table_after(["--+"], fixtures.sample).has("Their sole serve 8 4 too few")
