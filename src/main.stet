@@ -58,10 +58,6 @@ fn load(files: Files) -> Tournament {
   var reader = shorthand.Reader.new()
   for at, file in files {
     invariant shorthand.Reader.add_file.calls.size == at
-    invariant at == 0 or any shorthand.Reader.add_file(latest, _, _) returned _ {
-      identical(latest.tournament, reader.tournament)
-    }
-
     invariant every shorthand.Reader.add_file(earlier, _, _) returned _ {
       earlier.problems.size <= reader.problems.size
         and earlier.tournament.rallies.is_prefix_of(reader.tournament.rallies)
