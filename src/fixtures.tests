@@ -3,6 +3,11 @@ import ./play { Plays }
 import ./shorthand
 import ./tournament { Tournament }
 
+pub const teams = "team THA Thailand\nteam MAS Malaysia\n"
+
+// Five lines, after which a rally may come.
+pub const opening = teams + "match THA MAS Final\nset 1\nnear THA\n"
+
 // THA plays both matches, is named second in one, and has each end in turn. Its instep serves land
 // on the same place as it sees the court, but for the one into the net.
 pub const two_matches = """

@@ -62,6 +62,23 @@ test "wrong lines are listed, and nothing is shown" {
     == "more.txt:4: \"zz\" isn't a kind of touch\nmore.txt:5: a set has a number, as in set 1\n"
 }
 
+test "a missed serve that wins is reported" {
+  (rally, team) = each(("0-0 THA1 sl out > THA", "THA"), ("0-0 MAS1 sd net > MAS", "MAS"))
+  Fs.files["a.txt"] = concat([fixtures.opening, rally])
+  expect run_with(["a.txt"]) == 1 and Stdout.out.is_empty()
+  expect Stderr.out == "a.txt:6: {team} is given the point after its own missed serve\n"
+}
+
+test "a missed serve that's played on is reported once, whoever wins" {
+  (rallies, line_number) = each(
+    ("0-0 THA1 sl a6 > THA\n1-0 THA1 sl net, MAS2 rf a1 > THA", 7),
+    ("0-0 THA1 sl net, THA2 rf b2, THA3 ar a5 > MAS", 6),
+  )
+  Fs.files["a.txt"] = concat([fixtures.opening, rallies])
+  expect run_with(["a.txt"]) == 1 and Stdout.out.is_empty()
+  expect Stderr.out == "a.txt:{line_number}: play goes on after the missed serve\n"
+}
+
 test "a file that's missing is reported" {
   expect run_with(["gone.txt"]) == 1 and Stderr.out.contains("no such file")
 }

@@ -1,9 +1,5 @@
-import ./fixtures
+import ./fixtures { opening, teams }
 
-const teams = "team THA Thailand\nteam MAS Malaysia\n"
-
-// Five lines, after which a rally may come.
-const opening = teams + "match THA MAS Final\nset 1\nnear THA\n"
 const ace = "THA1 sl b5 > THA\n"
 
 fn read_files(files: [Str]) -> Reader {

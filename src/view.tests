@@ -62,6 +62,17 @@ test "a rare choice shows its counts, with no rate or rank" {
   expect screen_after([]).contains("Our instep serve 5 2 too few")
 }
 
+test "a missed serve is lost, but later touches may be played on from the net, or go out and win" {
+  rallies = """
+    0-0 THA1 sl net > MAS
+    0-1 MAS1 sd out > THA
+    1-1 THA1 sl a6, MAS2 rf net, MAS2 fh b4, MAS3 ar out > MAS
+    1-2 THA1 sl a6, MAS1 rf b5, MAS2 fh b4, MAS3 fh b4, MAS2 fh b4, MAS3 ar a1 > MAS
+    """
+  expect table_after([], fixtures.opening + rallies)
+    == ["All our rallies 4 1", "Our instep serve 3 0 too few", "Their drop serve 1 0 too few"]
+}
+
 test "a serve opens on to receptions, then sets, then attacks" {
   receptions = screen_after([down, enter])
   expect receptions.contains("Start › Our instep serve\n")
