@@ -9,6 +9,7 @@ import extra/term_ui as ui
 import ./app { App }
 import ./explorer { Query }
 import ./play
+import ./rally_line
 import ./ranking { Minimum }
 import ./shorthand
 import ./tournament { Tournament }
@@ -53,6 +54,10 @@ fn load(files: Files) -> Tournament {
     every shorthand.Reader.add_file(reader, _, _) returned _ {
       reader.problems.is_empty() and reader.tournament.rallies.is_prefix_of(result.rallies)
     }
+  }
+
+  claim if succeeds {
+    every rally in result.rallies { rally_line.any_missed_serve_loses(rally) }
   }
 
   var reader = shorthand.Reader.new()

@@ -26,6 +26,15 @@ pub spec fn could_be_played(touches: [Touch], near: Slot) -> Bool {
     }
 }
 
+// A serve that went into the net or out is the last touch, and its team didn't win.
+pub spec fn any_missed_serve_loses(rally: Rally) -> Bool {
+  every at, touch in rally.touches {
+    if touch.kind.is_serve and touch.mark is :net | :out {
+      at == rally.touches.size - 1 and rally.winner != touch.by
+    }
+  }
+}
+
 spec fn players_of(team: Slot, touches: [Touch]) -> Int {
   Set.of(touches.filter(touch => touch.by == team).map(touch => touch.shirt)).size
 }
@@ -37,6 +46,7 @@ spec fn lands_in_half_of(mark: Mark, is_near_team: Bool) -> Bool {
 pub fn parse(take source: Source, occasion: Occasion) -> Rally {
   claim if succeeds { result.source == source and result.occasion == occasion }
   claim if succeeds { could_be_played(result.touches, occasion.near) }
+  claim if succeeds { any_missed_serve_loses(result) }
 
   // No touch between the commas is passed over.
   spec written = first_word(without_comment((old source).text).cut('>').0).1
@@ -56,6 +66,16 @@ pub fn parse(take source: Source, occasion: Occasion) -> Rally {
   check_players(touches, :first, occasion.fixture)
   check_players(touches, :second, occasion.fixture)
   Rally { occasion, score, touches, winner, source }
+}
+
+// A forgotten `near` line can't turn a rally round. If a line is accepted with the teams at their
+// right ends, and also with them at the wrong ones, it has no square to draw.
+pub fn wrong_ends_draw_no_square(source: Source, right: Occasion) -> Bool {
+  claim if succeeds { result }
+
+  _ = parse(source, right)
+  turned = parse(source, Occasion { ..right, near: right.near.other() })
+  turned.touches.all(touch => touch.mark is :net | :out)
 }
 
 // Whether the text has the end of a rally anywhere in it, as in "sl b5 >".

@@ -89,6 +89,23 @@ test "a rally has one serve, which comes first" {
   expect mistake_in("0-0 THA1 sl b5, MAS1 sl b2 > THA") == "only the first touch can be a serve"
 }
 
+test "a missed serve is accepted exactly when it's the only touch and the other team wins" {
+  (server, winner) = (each("THA", "MAS"), each("THA", "MAS"))
+  serve = "{server}1 {each("sl", "si", "ss", "sd")} {each("net", "out", "NET")}"
+
+  // The last two have other mistakes as well, which only follow from this one.
+  rest = each("", ", THA2 rf b2", ", MAS2 rf out", ", {server}1 sl b5", ", THA2 rf b2, MAS2 rf b5")
+  expected = if not rest.is_empty() {
+    "play goes on after the missed serve"
+  } else if winner == server {
+    "{server} is given the point after its own missed serve"
+  } else {
+    "no mistake"
+  }
+
+  expect mistake_in("0-0 {serve}{rest} > {winner}", near: each(Slot.all)) == expected
+}
+
 test "a forgotten change of ends is noticed" {
   expect mistake_in("0-0 THA1 sl b2 > THA", near: :second) == "no mistake"
   expect mistake_in("0-0 THA1 sl b2 > THA", near: :first)

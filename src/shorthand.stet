@@ -33,6 +33,7 @@ pub type Reader {
   sets: Map<SetKey, Source> = Map(),
   heading: Heading? = none,
 }
+  claim every rally in @tournament.rallies { rally_line.any_missed_serve_loses(rally) }
 
 pub fn Reader.new() -> Reader { Reader {} }
 

@@ -1,4 +1,5 @@
 import ./fixtures { opening, teams }
+import ./model
 
 const ace = "THA1 sl b5 > THA\n"
 
@@ -99,6 +100,24 @@ expect problems_in(["near THA"]) == ["file1:1: near comes after a match line"]
 test "each set has to say who is near, and forgetting it is one problem" {
   expect problems_in([opening + "set 2\n0-0 {ace}1-0 {ace}"])
     == ["file1:7: a rally needs a match line, a set line and then a near line above it"]
+}
+
+test "with its changes of ends forgotten, a rally is reported or has no square" (seed: u64) {
+  lines = model.made_up_cup(seed).shorthand.lines().map(line => "{line}")
+  var forgetful = copy lines
+  for at, line in lines {
+    if line.starts_with("near") and not lines[at - 1].starts_with("set") { forgetful[at] = "" }
+  }
+
+  played = fixtures.read(lines.join("\n")).rallies
+  reader = read_files([forgetful.join("\n")])
+  expect reader.tournament.rallies.size + reader.problems.size == played.size
+  for rally in reader.tournament.rallies {
+    right = played.first_where(each => each.source.line_number == rally.source.line_number)
+    if right?.occasion != rally.occasion {
+      expect rally.touches.all(touch => touch.mark is :net | :out)
+    }
+  }
 }
 
 test "every wrong rally is reported, and so are the matches after a wrong heading" {
