@@ -6,8 +6,6 @@
 - **Whose point is "won the point"?** A touch's wins are those of the team that made it, so the other team's best choice is the one that hurts the chosen team most.
 - **May an original rally show the scout's own squares?** Its touches and its court are shown from the chosen team's side. The scout's line is quoted under them, unchanged and labeled, so that it can be checked against the file. SPEC.md says "always", so the alternative is to show only its file and line.
 - **Should different opponents' players be ranked against each other?** They are, so in the sample Malaysia's best serve is second to Korea's until Malaysia is picked. The alternative is a best and a worst for each opponent.
-- **Should a rally be checked against the rest of the game's rules?** A serve that goes out and wins, a team that plays its own serve off the net, and play that goes on after a fourth touch all load as written. Refusing them would catch more slips, but also rallies that a fault decided. A wrong winner only shows if the next score contradicts it.
-- **Should the program know when the teams change ends?** It trusts the `near` lines. A forgotten one only shows at the next serve that lands on a square, so a rally before that, played on from `net` or `out`, can be mirrored unnoticed. Knowing would take the tournament's rules.
 - **Are two codes with one name the same team?** They're taken as two, such as a men's and a women's team. So if two scouts write MAS and MYS, Malaysia's rallies are split, and a match that both scouted counts twice for its opponent. The alternative is to refuse the second code.
 - **Should every mistake be listed in one run?** After a wrong heading the rest of that match waits for the next run, as described below. Listing it all would often repeat one mistake for every rally.
 
@@ -18,11 +16,14 @@
 4. A choice that's seen too rarely shows its counts, is never called best or worst, and doesn't change the rank of any other.
 5. A filter keeps all of my team's rallies that fit it and no others, with the score read from my team's side.
 6. A line of shorthand that can't be right is reported with its file and line. It's never skipped or guessed at.
+7. A missed serve, which is one that's written `net` or `out`, is never counted as won by its team, and nothing ever follows it.
+8. A rally that's written correctly but for a forgotten `near` line is never drawn the wrong way round. It's reported, or it has no square to draw.
 
 ## Other rules
-- A serve into the server's own half is a mistake in the file, since it's how a forgotten change of ends shows. A serve that doesn't cross is written `net` or `out`.
-- The touch after one that lands on a square has to be by that half's team. Either team may play a ball from `net` or `out`.
-- The winner is taken as written, and the number of touches isn't checked, since a fault can end any rally.
+- The program trusts the `near` lines, and doesn't know when teams change ends. A serve into the server's own half is a mistake in the file, since it's how a forgotten change of ends shows.
+- A rally that goes on after a missed serve is reported for that, whoever wins it, and even if what follows is another serve.
+- The touch after one that lands on a square has to be by that half's team. Apart from a missed serve, either team may play on from `net` or `out`.
+- The number of touches isn't checked, since a referee can miss a fourth. Apart from a missed serve, the winner is taken as written.
 - A score may jump forward where the scout missed rallies, but can't go back. Sets may be of any length.
 - The same set of the same match, known by its teams and title, can only be loaded once. Case, spacing and invisible characters don't make a title or a team's name a different one.
 - Teams that one file declares are known in the files after it. Codes and keywords may be in either case.

@@ -39,8 +39,8 @@ fn Cup.add_set(edit self, edit rng: random.Rng, pair: [Str; 2], set: Int) {
   var score = Map<Text, Int>()
   for team in pair { score[team] = 0 }
   for _ in 0..=rng.below(8) {
-    (near, winner) = (pair[rng.below(2)], pair[rng.below(2)])
-    hits = made_up_hits(edit rng, pair)
+    near = pair[rng.below(2)]
+    (hits, winner) = made_up_rally(edit rng, pair)
     written = hits.map(hit => "{hit.team}{hit.shirt} {hit.code.name} {square(hit.landing, near)}")
     @shorthand += "near {near}\n"
     @shorthand += "{score.values()[0]}-{score.values()[1]} {written.join(", ")} > {winner}\n"
@@ -49,7 +49,8 @@ fn Cup.add_set(edit self, edit rng: random.Rng, pair: [Str; 2], set: Int) {
   }
 }
 
-fn made_up_hits(edit rng: random.Rng, pair: [Str; 2]) -> List<Hit> {
+// Returns the hits and the winner. A missed serve is the only hit, and the other team wins.
+fn made_up_rally(edit rng: random.Rng, pair: [Str; 2]) -> (List<Hit>, Text) {
   var hits = List<Hit>(), by = rng.below(2)
   for number in 0..=rng.below(4) {
     to = if number == 0 { 1 - by } else { rng.below(2) }
@@ -61,10 +62,11 @@ fn made_up_hits(edit rng: random.Rng, pair: [Str; 2]) -> List<Hit> {
 
     code = Code.all[rng.below(2) + if number == 0 { 0 } else { 2 }]
     hits.push(Hit { team: pair[by], shirt: 1 + rng.below(2), code, landing })
+    if number == 0 and landing is :net | :out { return (hits, pair[to]) }
     by = to
   }
 
-  hits
+  (hits, pair[rng.below(2)])
 }
 
 fn square(landing: Landing, near: Str) -> Text {

@@ -52,15 +52,18 @@ pub fn parse(take source: Source, occasion: Occasion) -> Rally {
   spec written = first_word(without_comment((old source).text).cut('>').0).1
   claim if succeeds { result.touches.size == written.parts(',').size }
 
+  // How the touches are read doesn't depend on the teams' ends.
+  claim if succeeds { result.touches == parse_touches(written, occasion.fixture) }
+
   (play, some(winner_code)) = without_comment(source.text).cut('>')
     else fail Mistake { message: "a rally ends with its winner, as in > {occasion.fixture.first}" }
 
   (score_word, touch_list) = first_word(play)
   score = parse_score(score_word)
-  var touches = List<Touch>()
-  for text in touch_list.split(',') { touches.push(parse_touch(text, occasion.fixture)) }
+  touches = parse_touches(touch_list, occasion.fixture)
   winner = parse_team(winner_code.trim(), occasion.fixture)
 
+  check_missed_serve(touches, winner, occasion.fixture)
   check_serve(touches, occasion)
   check_halves(touches, occasion)
   check_players(touches, :first, occasion.fixture)
@@ -112,6 +115,14 @@ fn parse_score(word: Str) -> Score {
   fail Mistake { message: "\"{word}\" isn't a score, such as 3-2" }
 }
 
+fn parse_touches(touch_list: Str, fixture: Fixture) -> List<Touch> {
+  claim if succeeds { result.size == touch_list.parts(',').size }
+
+  var touches = List<Touch>()
+  for text in touch_list.split(',') { touches.push(parse_touch(text, fixture)) }
+  touches
+}
+
 fn parse_touch(text: Str, fixture: Fixture) -> Touch {
   [player, code, place] = text.words().list()
     else fail Mistake { message: "\"{text.trim()}\" isn't a player, a kind of touch and a zone" }
@@ -125,6 +136,20 @@ fn parse_touch(text: Str, fixture: Fixture) -> Touch {
     else fail Mistake { message: "\"{place}\" isn't a zone: write a1 to c6, net or out" }
 
   Touch { by: parse_team(player[..shirt_at], fixture), shirt, kind, mark }
+}
+
+// A serve that's written net or out ends the rally, and the other team wins it.
+fn check_missed_serve(touches: [Touch], winner: Slot, fixture: Fixture) {
+  serve = touches[0]
+  if not serve.kind.is_serve or serve.mark is :square(_) { return }
+  if touches.size > 1 {
+    fail Mistake { message: "play goes on after the missed serve" }
+  }
+
+  if winner == serve.by {
+    team = fixture.team(serve.by)
+    fail Mistake { message: "{team} is given the point after its own missed serve" }
+  }
 }
 
 // A change of ends that the scout forgot to note would mirror every zone after it. It shows up as a

@@ -57,7 +57,7 @@ test "each code means what README.md says, and only a serve can begin a rally" {
     ("bl", "leg block"),
     ("bb", "back block"),
   )
-  (as_first, as_second) = ("0-0 THA1 {code} net > THA", "0-0 THA1 sl net, MAS1 {code} out > THA")
+  (as_first, as_second) = ("0-0 THA1 {code} net > MAS", "0-0 THA1 sl b5, MAS1 {code} out > THA")
   (right, wrong) = if code.starts_with("s") { (as_first, as_second) } else { (as_second, as_first) }
   expect read_line(right).touches.last()?.kind.title == title
   expect read_line(wrong) fails Mistake { .. }
@@ -85,7 +85,7 @@ test "a line that can't be read says why" {
 }
 
 test "a rally has one serve, which comes first" {
-  expect mistake_in("0-0 THA1 ar b5 > THA") == "a rally begins with a serve"
+  expect mistake_in("0-0 THA1 ar {each("b5", "net")} > THA") == "a rally begins with a serve"
   expect mistake_in("0-0 THA1 sl b5, MAS1 sl b2 > THA") == "only the first touch can be a serve"
 }
 
@@ -115,7 +115,13 @@ test "a forgotten change of ends is noticed" {
 test "a team plays the ball in its own half, off the net or outside the lines" {
   expect mistake_in("0-0 THA1 sl b5, THA2 rf b4 > THA")
     == "touch 2 is by THA, but the ball is in the other half"
-  expect mistake_in("0-0 THA1 sl net, MAS2 rf out, MAS1 af b2 > MAS") == "no mistake"
+  expect mistake_in("0-0 THA1 sl b5, MAS3 rf net, MAS2 rf out, MAS1 af b2 > MAS") == "no mistake"
+}
+
+test "after the serve, either team may play on from the net or out, and either may win" {
+  rest = each("", ", THA2 af b5", ", MAS3 af b2")
+  line = "0-0 THA1 sl b5, MAS2 rf {each("net", "out")}{rest} > {each("THA", "MAS")}"
+  expect mistake_in(line) == "no mistake"
 }
 
 test "a slip in a shirt number can't put a fourth player on the court" {
@@ -130,7 +136,7 @@ test "any three players of each team may touch the ball, in any order" (
 ) {
   players = thai_shirts.map(shirt => "THA{shirt}") + malaysian_shirts.map(shirt => "MAS{shirt}")
   touches = (players + turns.map(turn => players[turn % 6])).map(player => "{player} rf net")
-  expect mistake_in("0-0 {players[0]} sl net, {touches.join(", ")} > THA") == "no mistake"
+  expect mistake_in("0-0 {players[3]} sl b2, {touches.join(", ")} > THA") == "no mistake"
 }
 
 test "any text is a rally or a mistake" (text: Text) {
