@@ -7,6 +7,7 @@ pub const teams = "team THA Thailand\nteam MAS Malaysia\n"
 
 // Five lines, after which a rally may come.
 pub const opening = teams + "match THA MAS Final\nset 1\nnear THA\n"
+pub const one_ace = opening + "0-0 THA1 sl a6 > THA\n"
 
 // THA plays both matches, is named second in one, and has each end in turn. Its instep serves land
 // on the same place as it sees the court, but for the one into the net.

@@ -79,6 +79,32 @@ test "a missed serve that's played on is reported once, whoever wins" {
   expect Stderr.out == "a.txt:{line_number}: play goes on after the missed serve\n"
 }
 
+test "a match that two scouts wrote under different codes isn't counted twice" {
+  Fs.files["a.txt"] = copy fixtures.one_ace.bytes
+  Fs.files["b.txt"] = fixtures.one_ace.replace("MAS", "MYS").into_bytes()
+  (first, second, code) = each(("a.txt", "b.txt", "MAS"), ("b.txt", "a.txt", "MYS"))
+  expect run_with([first, second]) == 1 and Stdout.out.is_empty()
+  expect Stderr.out.starts_with("{second}:2: {code} already has this name.")
+}
+
+test "a second code for a name is reported, in the same file or a later one" {
+  Fs.files["a.txt"] = copy fixtures.one_ace.bytes
+  Fs.files["b.txt"] = []
+  (file, line_number) = each(("b.txt", 1), ("a.txt", 7))
+  Fs.files.get_or_insert(file, []).extend("team MYS   MALAYSIA")
+  expect run_with(["a.txt", "b.txt"]) == 1 and Stdout.out.is_empty()
+  expect Stderr.out
+    == "{file}:{line_number}: MAS already has this name. "
+      + "If it's another team, give it another name\n"
+}
+
+test "another code with another name is another team, and both files may declare their opponent" {
+  Fs.files["a.txt"] = copy fixtures.one_ace.bytes
+  women = fixtures.one_ace.replace("MAS", "MYS").replace("Malaysia", "Malaysia Women")
+  Fs.files["b.txt"] = women.into_bytes()
+  expect run_with(["a.txt", "b.txt"]) == 0 and Stderr.out.is_empty()
+}
+
 test "a file that's missing is reported" {
   expect run_with(["gone.txt"]) == 1 and Stderr.out.contains("no such file")
 }

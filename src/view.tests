@@ -112,6 +112,12 @@ test "the opponents on offer are those that the team met, with their rallies at 
   expect not screen_after(["t", down, enter, "o"]).contains("Korea")
 }
 
+test "two teams of one country are told apart by their names" {
+  women = fixtures.one_ace.replace("MAS", "MYS").replace("Malaysia", "Malaysia Women")
+  expect screen_after(["o"], fixtures.one_ace + women)
+    .contains(each("all opponents 2", "Malaysia 1", "Malaysia Women 1"))
+}
+
 test "an opponent filters the step that's open" {
   keys = [down, enter, "o", down, down, enter]
   expect screen_after(keys).starts_with("Thailand against Korea · any score · whole sets\n")
