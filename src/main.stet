@@ -56,6 +56,7 @@ fn load(files: Files) -> Tournament {
     }
   }
 
+  claim if succeeds { shorthand.names_differ(result.team_names) }
   claim if succeeds {
     every rally in result.rallies { rally_line.any_missed_serve_loses(rally) }
   }

@@ -34,6 +34,7 @@ pub type Reader {
   heading: Heading? = none,
 }
   claim every rally in @tournament.rallies { rally_line.any_missed_serve_loses(rally) }
+  claim names_differ(@tournament.team_names)
 
 pub fn Reader.new() -> Reader { Reader {} }
 
@@ -155,6 +156,14 @@ fn Reader.add_heading(edit self, keyword: Str, rest: Str, source: Source) {
 fn name_key(name: Str) -> Text {
   visible = unicode.split_where(name, unicode.is_default_ignorable).join("")
   unicode.name_key(unicode.words(visible).join(" "))
+}
+
+pub spec fn names_differ(team_names: Map<Text, Text>) -> Bool {
+  every code, name in team_names {
+    every other_code, other_name in team_names {
+      code == other_code or name_key(name) != name_key(other_name)
+    }
+  }
 }
 
 fn Reader.add_team(edit self, rest: Str) {

@@ -179,6 +179,32 @@ test "a team can be declared again, however its name is typed" (one: Typing, oth
   expect problems_in(["team CIV {one.of(name)}", "team CIV {other.of(name)}"]).is_empty()
 }
 
+test "a team line is refused exactly when its code or its name is another team's" (
+  picks: List<(u8, u8, Typing)>,
+) {
+  codes = ["CIV", "IVC", "CI"]
+  names = ["Côte d'Ivoire", "Cote d'Ivoire", "Côte d'Ivoire Women"]
+  var lines = List<Text>(), declared = List<(Str, Str)>(), expected = List<Text>()
+  for (code_pick, name_pick, typing) in picks {
+    (code, name) = (codes[code_pick % 3], names[name_pick % 3])
+    lines.push("team {code} {typing.of(name)}")
+    if declared.any(team => team.0 == code and team.1 != name) {
+      expected.push("{code} already stands for")
+    } else if declared.first_where(team => team.0 != code and team.1 == name) is some(owner) {
+      expected.push("{owner.0} already has this name")
+    } else {
+      declared.push((code, name))
+    }
+  }
+
+  // The lines are all in one file, or each in its own.
+  files: List<Text> = each([lines.join("\n")], lines)
+  reader = read_files(files.map(file => file[..]))
+  expect reader.tournament.team_names.keys() == Set.of(declared.map(team => "{team.0}")).keys()
+  expect reader.problems.size == expected.size
+  for at, start in expected { expect reader.problems[at].message.starts_with(start) }
+}
+
 test "the score may skip rallies that the scout missed, but can't go back" {
   expect problems_in([opening + "0-0 {ace}4-2 {ace}"]).is_empty()
   expect problems_in([opening + "3-1 {ace}{each("3-1", "1-4", "5-0")} {ace}"])
