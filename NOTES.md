@@ -6,7 +6,6 @@
 - **Whose point is "won the point"?** A touch's wins are those of the team that made it, so the other team's best choice is the one that hurts the chosen team most.
 - **May an original rally show the scout's own squares?** Its touches and its court are shown from the chosen team's side. The scout's line is quoted under them, unchanged and labeled, so that it can be checked against the file. SPEC.md says "always", so the alternative is to show only its file and line.
 - **Should different opponents' players be ranked against each other?** They are, so in the sample Malaysia's best serve is second to Korea's until Malaysia is picked. The alternative is a best and a worst for each opponent.
-- **Are two codes with one name the same team?** They're taken as two, such as a men's and a women's team. So if two scouts write MAS and MYS, Malaysia's rallies are split, and a match that both scouted counts twice for its opponent. The alternative is to refuse the second code.
 - **Should every mistake be listed in one run?** After a wrong heading the rest of that match waits for the next run, as described below. Listing it all would often repeat one mistake for every rally.
 
 ## Rules that must always hold
@@ -18,6 +17,7 @@
 6. A line of shorthand that can't be right is reported with its file and line. It's never skipped or guessed at.
 7. A missed serve, which is one that's written `net` or `out`, is never counted as won by its team, and nothing ever follows it.
 8. A rally that's written correctly but for a forgotten `near` line is never drawn the wrong way round. It's reported, or it has no square to draw.
+9. No two teams that are loaded have the same name.
 
 ## Other rules
 - The program trusts the `near` lines, and doesn't know when teams change ends. A serve into the server's own half is a mistake in the file, since it's how a forgotten change of ends shows.
@@ -27,6 +27,7 @@
 - A score may jump forward where the scout missed rallies, but can't go back. Sets may be of any length.
 - The same set of the same match, known by its teams and title, can only be loaded once. Case, spacing and invisible characters don't make a title or a team's name a different one.
 - Teams that one file declares are known in the files after it. Codes and keywords may be in either case.
+- A `team` line that gives a new code another's name is reported with the code that has the name. The new code stays undeclared, so each `match` line that uses it is reported too.
 - Files are UTF-8. One that isn't is reported at the first line that shows it. Other mistakes are only listed once every file can be read.
 - Lines end with LF or CR LF. Any other line break inside a line, such as a lone CR, is a mistake, even in a comment.
 - A team's name or a match's title can't hold the end of a rally, such as `sl b5 >`, since that's how lines that were run together show. A comment can.

@@ -58,6 +58,8 @@ sample/cup.txt is a whole made-up tournament. A file looks like this:
     0-0 THA1 sl a6 > THA
     1-0 MAS1 sd b3, THA2 rt b3, THA2 fq c3, THA3 ar a5 > THA
 
+A team has one code and one name, and any file may declare it again with both. Giving its name to a second code is a mistake, whatever the case, spacing or invisible characters. So two teams of one country need different names, such as Malaysia and Malaysia Women. A team that's written under both another code and another name is taken for another team.
+
 A rally is the score before the serve, in the order of the `match` line, then its touches, then `>` and the winner. A touch is the player (team and shirt number), the kind of touch, and where it sent the ball. Write `near` in every set, and again whenever the teams change ends.
 
 | Serves | Receptions and digs | Sets (feeds) | Attacks | Blocks |
@@ -94,6 +96,7 @@ The numbers are those of the rules in NOTES.md. The first five are proved of the
 6. The screen only opens if every file was read and no line was reported. Every line was then accepted as a blank, a comment, a heading or a rally, and each file's rallies were loaded once and in order, with no others. Here a rally is a line that begins with a digit. A line that's found wrong is reported with its own file and number. No rally is loaded unless it has one serve, which comes first and doesn't land in the server's half, nobody plays a ball that landed in the other team's half, and neither team has more than three players in it.
 7. In every rally that's loaded, a missed serve is the last touch, and the other team is the winner.
 8. If a rally's line is accepted with the teams at their right ends, then with them at the wrong ends it's refused, or none of its touches has a square.
+9. No two teams that are loaded have names that the program takes for the same. That it ignores case, spacing and invisible characters is only tested.
 
 ## What's only tested
 - **What the shorthand's words mean.** That covers splitting a line into words, and turning those into a score, a player, a kind, a square and a winner, and the headings into a match, a set and ends. So rule 3 is proved from the squares and ends that were read.

@@ -30,11 +30,15 @@ data Heading {
 pub type Reader {
   pub readonly tournament: Tournament = Tournament {},
   pub readonly problems: List<Problem> = [],
+  codes_by_name_key: Map<Text, Text> = Map(),
   sets: Map<SetKey, Source> = Map(),
   heading: Heading? = none,
 }
   claim every rally in @tournament.rallies { rally_line.any_missed_serve_loses(rally) }
   claim names_differ(@tournament.team_names)
+  claim every code, name in @tournament.team_names {
+    @codes_by_name_key.get(name_key(name)) == code
+  }
 
 pub fn Reader.new() -> Reader { Reader {} }
 
@@ -172,11 +176,18 @@ fn Reader.add_team(edit self, rest: Str) {
     fail Mistake { message: "a team has a code of letters and a name, as in team THA Thailand" }
   }
 
-  code = word.upper_ascii()
-  if @tournament.team_names.get(code) is some(earlier) and name_key(earlier) != name_key(name) {
+  (code, key) = (word.upper_ascii(), name_key(name))
+  if @tournament.team_names.get(code) is some(earlier) and name_key(earlier) != key {
     fail Mistake { message: "{code} already stands for {earlier}" }
   }
 
+  if @codes_by_name_key.get(key) is some(owner) and owner != code {
+    fail Mistake {
+      message: "{owner} already has this name. If it's another team, give it another name",
+    }
+  }
+
+  @codes_by_name_key[key] = code
   _ = @tournament.team_names.get_or_insert(code, name)
 }
 

@@ -149,8 +149,8 @@ test "the teams, the filters, the score and the winner show, whatever their leng
   their_size: NameSize,
   points: u8,
 ) {
-  letter = each("x", "韓")
-  (us, them) = (letter.repeat(our_size), letter.repeat(their_size))
+  (our_letter, their_letter) = each(("x", "y"), ("韓", "泰"))
+  (us, them) = (our_letter.repeat(our_size), their_letter.repeat(their_size))
   score = "{Int(points) + 2}-{points}"
   shorthand =
     "team THA {us}\nteam MAS {them}\nmatch THA MAS\nset 1\nnear THA\n" + "{score} THA1 sl net > MAS"
