@@ -1,12 +1,7 @@
 # Notes
 
 ## Open questions
-- **What does the scout's shorthand look like?** SPEC.md gives none, so README.md defines one. A touch's zone is where it sent the ball. No real scout's file has been tried.
-- **How rare is too rare?** A choice needs 10 rallies, unless the coach sets another number.
-- **Whose point is "won the point"?** A touch's wins are those of the team that made it, so the other team's best choice is the one that hurts the chosen team most.
-- **May an original rally show the scout's own squares?** Its touches and its court are shown from the chosen team's side. The scout's line is quoted under them, unchanged and labeled, so that it can be checked against the file. SPEC.md says "always", so the alternative is to show only its file and line.
-- **Should different opponents' players be ranked against each other?** They are, so in the sample Malaysia's best serve is second to Korea's until Malaysia is picked. The alternative is a best and a worst for each opponent.
-- **Should every mistake be listed in one run?** After a wrong heading the rest of that match waits for the next run, as described below. Listing it all would often repeat one mistake for every rally.
+None.
 
 ## Rules that must always hold
 1. The rallies at any step are those that ended there plus those in its branches. None is lost or counted twice, and the same goes for either team's points. The Won column needn't add up, since each row shows the points of the team that made its touch, and the rest of its rallies are the other team's.
@@ -34,6 +29,7 @@
 - After a wrong or missing heading or an odd line break, only `team` lines are checked until the next `match` line. The lines between are checked once that mistake is mended.
 - Ranks compare exact shares, so two choices with the same rounded rate may have different ranks. Equal shares have the same rank. If a side's ranked choices are all equal, or there's only one, the rank is a dash.
 - The step's own row and "Ended here" have no rank, and no rate if they're too rare. On the first screen, the top row's wins are the chosen team's.
+- An original rally's touches and court are shown from the chosen team's side. The scout's line is quoted under them, unchanged and labeled.
 - The court's shades are relative to its busiest zone inside the lines.
 - A filter keeps the open touches, even if no rally is left. Picking another team closes them and clears the opponent.
 - A filter's menu shows how many rallies the open step would have under each item. The team menu shows all of each team's rallies, whatever the filter.

@@ -102,4 +102,4 @@ The numbers are those of the rules in NOTES.md. The first five are proved of the
 - **What the shorthand's words mean.** That covers splitting a line into words, and turning those into a score, a player, a kind, a square and a winner, and the headings into a match, a set and ends. So rule 3 is proved from the squares and ends that were read.
 - **The rest of rule 6.** That a right line is accepted, and that the other mistakes are found, such as an unknown word, a score that goes back, a set with no `near` line, a set that's loaded twice, a rally that has run into a heading or the line that isn't UTF-8. Also which lines go unchecked under a wrong heading, and printing the reports.
 - **The screen.** The keys, going back, what the menus offer, that `p` splits the branches by player, the order of the rows and all drawing, including which way up the court is and which row it's drawn for. A test explores made-up tournaments by the keys, and compares the table, the court and the list of rallies with a plain model's.
-- **That it doesn't crash.** A script also runs the built program on 100,000 rallies.
+- **That it doesn't crash.** A script also runs the built program on 100,000 rallies. No real scout's file has been tried.
