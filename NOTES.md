@@ -13,6 +13,9 @@ None.
 7. A missed serve, which is one that's written `net` or `out`, is never counted as won by its team, and nothing ever follows it.
 8. A rally that's written correctly but for a forgotten `near` line is never drawn the wrong way round. It's reported, or it has no square to draw.
 9. No two teams that are loaded have the same name.
+10. However I skip, each of a step's rallies is in exactly one row under it, even if it has that touch many times.
+11. Opening a branch after any skips gives exactly the rallies that were counted for it.
+12. A row's counts, its court and what comes next are all about the same touch of each rally.
 
 ## Other rules
 - The program trusts the `near` lines, and doesn't know when teams change ends. A serve into the server's own half is a mistake in the file, since it's how a forgotten change of ends shows.
@@ -28,10 +31,15 @@ None.
 - A team's name or a match's title can't hold the end of a rally, such as `sl b5 >`, since that's how lines that were run together show. A comment can.
 - After a wrong or missing heading or an odd line break, only `team` lines are checked until the next `match` line. The lines between are checked once that mistake is mended.
 - Ranks compare exact shares, so two choices with the same rounded rate may have different ranks. Equal shares have the same rank. If a side's ranked choices are all equal, or there's only one, the rank is a dash.
-- The step's own row and "Ended here" have no rank, and no rate if they're too rare. On the first screen, the top row's wins are the chosen team's.
+- The step's own row, "Ended here" and "Ended without one" have no rank, and no rate if they're too rare. Their wins and courts go by the last open touch. On the first screen, their wins are the chosen team's and their courts show the serves.
+- "Ended without one" is shown even with no rallies, and on the first screen too. Its court has the same title as the top row's.
+- Each item of the "Skip to" menu counts from the last open touch, whatever skip is in use. The menu opens on that skip, and an item with no rallies can be picked.
+- Picking a skip selects the top row, and so does going back from a skipped table to the ordinary one.
+- A branch that's opened by player after a skip has the rallies where that player made the first such touch, and not those where he made a later one.
+- Under 80 columns, the table of branches takes the court's room, and a line says that the court needs 80 columns. A rally that's opened touch by touch keeps its court.
 - An original rally's touches and court are shown from the chosen team's side. The scout's line is quoted under them, unchanged and labeled.
 - The court's shades are relative to its busiest zone inside the lines.
-- A filter keeps the open touches, even if no rally is left. Picking another team closes them and clears the opponent.
+- A filter keeps the open touches and all skips, even if no rally is left. Picking another team clears those and the opponent.
 - A filter's menu shows how many rallies the open step would have under each item. The team menu shows all of each team's rallies, whatever the filter.
-- In the top line and a rally's title, a team goes by its code if its name would push out a filter, the score or the winner. Long text in a table ends in "…", and so does a scout's line that needs over five rows.
+- In the top line and a rally's title, a team goes by its code if its name would push out a filter, the score or the winner. Long text in a table ends in "…", and so does a scout's line that needs over five rows. In the team and opponent menus, a name that's cut short has its code after the "…".
 - The program exits with 1 if it can't use its files, its team or the terminal, and with 2 for a wrong command line.
