@@ -23,11 +23,11 @@ Give it one file or several. It wants a terminal of 80 by 24 or more.
 │                                                      │ │   ·      ·      ·   │
 │                                                      │ └────── our end ──────┘
 │                                                      │      net 8   out 2
-│Won: by the team that made the touch.                 │
+│Won is ours here: we won 41, they won 35.             │
 │Too few: under 10 rallies. + and - change that.       │
 ╰──────────────────────────────────────────────────────╯
 ```
-The first row is the step that's open, and the Rallies under it add up to its own. Won and Rate belong to the team that made the touch, so Won needn't add up where the next touch is the other team's. Here our 41 points are the 14 that ended at the serve, plus the 8, 7, 6 and 6 that they received but didn't win.
+The first row is the step that's open, and the Rallies under it add up to its own. Won and Rate belong to the team that made the touch, so Won needn't add up where the next touch is the other team's. The line under the table says whose they are in the selected row. Here our 41 points are the 14 that ended at the serve, plus the 8, 7, 6 and 6 that they received but didn't win.
 
 Our choices are ranked apart from theirs. Theirs are those of all opponents together, even by player, unless you pick one. A choice that was seen in fewer than 10 rallies has only its counts. The court shows where the selected row's touches landed. Our half is always at the bottom, and left and right are ours in both halves.
 

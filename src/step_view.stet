@@ -5,7 +5,7 @@ import ./app { App }
 import ./court_view
 import ./explorer { Explorer, Query }
 import ./keys { is_back_pressed, is_open_pressed }
-import ./ranking { Rank }
+import ./ranking { Rank, Tally }
 import ./rows { Row }
 
 const columns = [
@@ -22,7 +22,7 @@ pub fn show(edit app: App) {
   ui.row(height: :fill, gap: 1, () => {
     ui.panel(title, width: :fill, height: :fill, () => {
       branch_table(edit app.explorer)
-      ui.label("Won: by the team that made the touch.", style: ui.theme().muted)
+      ui.label(whose_wins(app.explorer.selected_row().tally), style: ui.theme().muted)
       ui.label("Too few: under {minimum}. + and - change that.", style: ui.theme().muted)
     })
 
@@ -79,6 +79,15 @@ pub fn row_title(row: Row, query: Query) -> Text {
 fn court_title(row: Row, query: Query) -> Text {
   if row.subject is :whole_step and query.path.is_empty() { return "Both teams' serves" }
   if row.subject is :ended { "The last touch" } else { row_title(row, query) }
+}
+
+// The Won column changes teams from row to row.
+fn whose_wins(tally: Tally) -> Text {
+  lost = tally.seen - tally.won
+  match tally.side {
+    :ours => "Won is ours here: we won {tally.won}, they won {lost}."
+    :theirs => "Won is theirs here: they won {tally.won}, we won {lost}."
+  }
 }
 
 fn rank_text(rank: Rank) -> Text {

@@ -58,6 +58,16 @@ test "under our serve, their receptions show their own wins" {
   ]
 }
 
+test "a line says whose wins the selected row has" {
+  (keys, line) = each(
+    ("", "Won is ours here: we won 130, they won 126."),
+    ("{down}{enter}", "Won is ours here: we won 41, they won 35."),
+    ("{down}{enter}{down}", "Won is ours here: we won 14, they won 10."),
+    ("{down}{enter}{down}{down}", "Won is theirs here: they won 13, we won 8."),
+  )
+  expect screen_after([keys], fixtures.sample).contains("│{line} │")
+}
+
 test "a rare choice shows its counts, with no rate or rank" {
   expect screen_after([]).contains("Our instep serve 5 2 too few")
 }
