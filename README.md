@@ -6,7 +6,7 @@ Opens a sepak takraw tournament's rallies one touch at a time, showing what team
     tmp/main sample/cup.txt
     tmp/main --team MAS --min 5 sample/cup.txt
 
-Give it one file or several. It wants a terminal of 80 by 24 or more.
+Give it one file or several. It wants a terminal of 80 by 24 or more. Under 80 columns, the table of branches takes the court's room.
 
 ## Exploring
 ```

@@ -16,19 +16,11 @@ const columns = [
   ui.TableColumn { title: "Rank", width: :fixed(8) },
 ]
 
-pub fn show(edit app: App) {
-  title = "What came next, {app.explorer.query.order.title}"
-  minimum = app.explorer.query.minimum.with_noun("rally", "rallies")
-  ui.row(height: :fill, gap: 1, () => {
-    ui.panel(title, width: :fill, height: :fill, () => {
-      branch_table(edit app.explorer)
-      ui.label(whose_wins(app.explorer.selected_row().tally), style: ui.theme().muted)
-      ui.label("Too few: under {minimum}. + and - change that.", style: ui.theme().muted)
-    })
+// On a narrower screen, the court would leave no room for the touches' names.
+const width_for_court = 80
 
-    row = app.explorer.selected_row()
-    court_view.show(court_title(row, app.explorer.query), row.landings())
-  })
+pub fn show(edit app: App) {
+  ui.with_size((width, _) => table_and_court(edit app.explorer, width >= width_for_court))
 
   if is_open_pressed() { app.open_selected() }
   if is_back_pressed() { app.explorer.go_back() }
@@ -37,6 +29,27 @@ pub fn show(edit app: App) {
   if ui.is_pressed(:char('p'), help: "by player") { app.explorer.toggle_split() }
   if ui.is_pressed(:char('+')) or ui.is_pressed(:char('=')) { app.explorer.change_minimum(1) }
   if ui.is_pressed(:char('-')) { app.explorer.change_minimum(-1) }
+}
+
+fn table_and_court(edit explorer: Explorer, has_court: Bool) {
+  title = "What came next, {explorer.query.order.title}"
+  minimum = explorer.query.minimum.with_noun("rally", "rallies")
+  muted = ui.theme().muted
+  ui.row(height: :fill, gap: 1, () => {
+    ui.panel(title, width: :fill, height: :fill, () => {
+      branch_table(edit explorer)
+      ui.label(whose_wins(explorer.selected_row().tally), style: muted)
+      ui.label("Too few: under {minimum}. + and - change that.", style: muted)
+      if not has_court {
+        ui.label("The court needs {width_for_court} columns.", style: muted)
+      }
+    })
+
+    if has_court {
+      row = explorer.selected_row()
+      court_view.show(court_title(row, explorer.query), row.landings())
+    }
+  })
 }
 
 fn branch_table(edit explorer: Explorer) {

@@ -9,21 +9,25 @@ fn render(edit session: ui.Session, edit app: App) -> tui.Frame {
   session.render((edit provider) => with ui.View = edit provider { show(edit app) })
 }
 
-fn frame_after(keys: [Str], shorthand: Str = fixtures.two_matches) -> tui.Frame {
-  var app = App.new(fixtures.read(shorthand), "THA"), session = ui.Session.new((80, 24))
+fn frame_after(keys: [Str], shorthand: Str = fixtures.two_matches, width: Size = 80) -> tui.Frame {
+  var app = App.new(fixtures.read(shorthand), "THA"), session = ui.Session.new((width, 24))
   session.send_keys(keys.join(""))
   render(edit session, edit app)
 }
 
 // The text on the screen after these keys, with one space for each run of spaces in a line.
-fn screen_after(keys: [Str], shorthand: Str = fixtures.two_matches) -> Text {
-  frame_after(keys, shorthand).text().lines().map(line => line.words().list().join(" ")).join("\n")
+fn screen_after(keys: [Str], shorthand: Str = fixtures.two_matches, width: Size = 80) -> Text {
+  frame_after(keys, shorthand, width)
+    .text()
+    .lines()
+    .map(line => line.words().list().join(" "))
+    .join("\n")
 }
 
 // The rows of the first panel's table, from below its header to its first empty line.
-fn table_after(keys: [Str], shorthand: Str = fixtures.two_matches) -> List<Text> {
+fn table_after(keys: [Str], shorthand: Str = fixtures.two_matches, width: Size = 80) -> List<Text> {
   var rows = List<Text>()
-  for line in screen_after(keys, shorthand).lines()[4..] {
+  for line in screen_after(keys, shorthand, width).lines()[4..] {
     row = line.split_text("│").list()[1].trim()
     if row.is_empty() { break }
     rows.push(row)
@@ -113,6 +117,22 @@ test "the court shows where the selected row's touches landed, from either end" 
   ended = screen_after([down, enter, down])
   expect ended.contains("│███1███ · · │") and ended.contains("net 1 out 0")
   expect screen_after([down, enter, down, down]).contains("net 0 out 1")
+}
+
+test "under 80 columns, the table takes the court's room and its names are whole" {
+  width = each(60, 79, 80)
+  expect table_after([down, enter], fixtures.sample, width) == [
+    "Our instep serve 76 41 54%",
+    "Ended here 24 14 58%",
+    "Their foot reception 21 13 62% 1 best",
+    "Their head reception 12 5 42% 3 worst",
+    "Their thigh reception 11 5 45% 2",
+    "Their chest reception 8 2 too few",
+  ]
+
+  screen = screen_after([down, enter], fixtures.sample, width)
+  expect screen.contains("their end") == (width == 80)
+  expect screen.contains("The court needs 80 columns.") == (width < 80)
 }
 
 test "the opponents on offer are those that the team met, with their rallies at this step" {
