@@ -6,13 +6,15 @@ import ./tournament { Tournament }
 pub type Action = take_side(team: Text) | apply(Filter)
 
 // For a filter, `rallies` is how many the step would have under it. For a team, it's all of theirs.
-pub data Item { title: Text, rallies: Size, action: Action }
+// An item whose title is a team's name has that team's `code`.
+pub data Item { title: Text, code: Text? = none, rallies: Size, action: Action }
 
 pub data Menu { title: Text, items: List<Item>, selected: Size }
 
 pub fn teams(tournament: Tournament, current: Str) -> Menu {
   items = tournament.team_names.map((code, name) => Item {
     title: name,
+    code,
     rallies: tournament.rallies.count(rally => rally.occasion.fixture.slot_of(code) is not none),
     action: :take_side(code),
   })
@@ -27,7 +29,7 @@ pub fn opponents(tournament: Tournament, explorer: Explorer) -> Menu {
   ]
   for code, name in tournament.team_names {
     if explorer.plays.any(play => play.opponent == code) {
-      items.push(filter_item(explorer, name, Filter { ..current, opponent: code }))
+      items.push(Item { ..filter_item(explorer, name, Filter { ..current, opponent: code }), code })
     }
   }
 

@@ -1,8 +1,9 @@
 // The keys that open the menus, and the menu that's open.
 import extra/term_ui as ui
+import extra/tui
 import ./app { App }
 import ./keys { is_back_pressed }
-import ./menu { Menu }
+import ./menu { Item, Menu }
 
 const columns = [
   ui.TableColumn { title: "" },
@@ -43,6 +44,17 @@ fn item_table(open: Menu) -> Size {
   height: ui.Length = :fixed(min(open.items.size, max_rows) + 1)
   ui.table_list("items", columns, open.items.size, open.selected, height: height, (at, column) => {
     item = open.items[at]
-    if column == 0 { ui.label(item.title) } else { ui.label("{item.rallies}", align: :right) }
+    if column == 0 {
+      ui.with_size(height: :fixed(1), (width, _) => ui.label(title_within(item, width)))
+    } else {
+      ui.label("{item.rallies}", align: :right)
+    }
   })
+}
+
+// Two names may be cut short to the same text, so a code tells them apart.
+fn title_within(item: Item, width: Size) -> Text {
+  code = item.code else return item.title
+  if tui.display_width(item.title) <= width { return item.title }
+  "{tui.truncate(item.title, max(width - code.size - 1, 1))} {code}"
 }

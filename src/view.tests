@@ -148,6 +148,27 @@ test "two teams of one country are told apart by their names" {
     .contains(each("all opponents 2", "Malaysia 1", "Malaysia Women 1"))
 }
 
+test "in the team and opponent menus, a name that's cut short ends with its code" {
+  laos = "Lao People's Democratic Republic"
+  shorthand = fixtures.two_matches
+    .replace("MAS", "LAO")
+    .replace("Malaysia", laos)
+    .replace("KOR", "LAW")
+    .replace("Korea", "{laos} Women")
+  expect screen_after([each("t", "o")], shorthand)
+    .contains(each("│ Lao People's Democrati… LAO 4 │", "│ Lao People's Democrati… LAW 2 │"))
+}
+
+// A narrow screen and a scroll bar each leave less room for the names.
+test "a team's name is whole in the menu, or else it ends with its code" (size: NameSize) {
+  name = each("x", "韓").repeat(size)
+  others = List.filled_by(each(0, 20), at => "team {"Z".repeat(at + 1)} Team {at}\n").join("")
+  shorthand = fixtures.one_ace.replace("Malaysia", name) + others
+  screen = screen_after(["t"], shorthand, each(30, 80)).replace("┃", " ")
+  expect screen.contains("│ {name} 1 ") or screen.contains("… MAS 1 ")
+  expect screen.contains("│ Thailand 1 ")
+}
+
 test "an opponent filters the step that's open" {
   keys = [down, enter, "o", down, down, enter]
   expect screen_after(keys).starts_with("Thailand against Korea · any score · whole sets\n")
