@@ -18,7 +18,7 @@ pub fn without_comment(line: Str) -> Str { line.cut('#').0.trim() }
 pub spec fn could_be_played(touches: [Touch], near: Slot) -> Bool {
   touches.size > 0
     and not lands_in_half_of(touches[0].mark, touches[0].by == near)
-    and (every at, touch in touches { touch.kind.is_serve == (at == 0) })
+    and (every at, touch in touches { touch.kind.is_serve() == (at == 0) })
     and players_of(:first, touches) <= 3
     and players_of(:second, touches) <= 3
     and every at in 1..touches.size {
@@ -29,7 +29,7 @@ pub spec fn could_be_played(touches: [Touch], near: Slot) -> Bool {
 // A serve that went into the net or out is the last touch, and its team didn't win.
 pub spec fn any_missed_serve_loses(rally: Rally) -> Bool {
   every at, touch in rally.touches {
-    if touch.kind.is_serve and touch.mark is :net | :out {
+    if touch.kind.is_serve() and touch.mark is :net | :out {
       at == rally.touches.size - 1 and rally.winner != touch.by
     }
   }
@@ -141,7 +141,7 @@ fn parse_touch(text: Str, fixture: Fixture) -> Touch {
 // A serve that's written net or out ends the rally, and the other team wins it.
 fn check_missed_serve(touches: [Touch], winner: Slot, fixture: Fixture) {
   serve = touches[0]
-  if not serve.kind.is_serve or serve.mark is :square(_) { return }
+  if not serve.kind.is_serve() or serve.mark is :square(_) { return }
   if touches.size > 1 {
     fail Mistake { message: "play goes on after the missed serve" }
   }
@@ -156,8 +156,8 @@ fn check_missed_serve(touches: [Touch], winner: Slot, fixture: Fixture) {
 // serve into the server's own half.
 fn check_serve(touches: [Touch], occasion: Occasion) {
   serve = touches[0]
-  if not serve.kind.is_serve { fail Mistake { message: "a rally begins with a serve" } }
-  if touches[1..].any(touch => touch.kind.is_serve) {
+  if not serve.kind.is_serve() { fail Mistake { message: "a rally begins with a serve" } }
+  if touches[1..].any(touch => touch.kind.is_serve()) {
     fail Mistake { message: "only the first touch can be a serve" }
   }
 

@@ -1,27 +1,32 @@
 // A tournament as the scout recorded it, before any team is chosen.
 import ./court { End, Mark }
 
-pub table Kind    | code: Str | title: Str        | is_serve: Bool {
-  instep_serve    | "sl"      | "instep serve"    | true
-  inside_serve    | "si"      | "inside serve"    | true
-  sole_serve      | "ss"      | "sole serve"      | true
-  drop_serve      | "sd"      | "drop serve"      | true
-  foot_reception  | "rf"      | "foot reception"  | false
-  thigh_reception | "rt"      | "thigh reception" | false
-  chest_reception | "rc"      | "chest reception" | false
-  head_reception  | "rh"      | "head reception"  | false
-  high_set        | "fh"      | "high set"        | false
-  quick_set       | "fq"      | "quick set"       | false
-  wide_set        | "fw"      | "wide set"        | false
-  roll_spike      | "ar"      | "roll spike"      | false
-  sunback_spike   | "as"      | "sunback spike"   | false
-  scissor_spike   | "ac"      | "scissor spike"   | false
-  header          | "ah"      | "header"          | false
-  tap             | "at"      | "tap"             | false
-  free_ball       | "af"      | "free ball"       | false
-  leg_block       | "bl"      | "leg block"       | false
-  back_block      | "bb"      | "back block"      | false
+// The columns of README.md's table of touches. A dig is a reception.
+pub type Phase = serve | reception | set | attack | block
+
+pub table Kind    | code: Str | title: Str        | phase: Phase {
+  instep_serve    | "sl"      | "instep serve"    | :serve
+  inside_serve    | "si"      | "inside serve"    | :serve
+  sole_serve      | "ss"      | "sole serve"      | :serve
+  drop_serve      | "sd"      | "drop serve"      | :serve
+  foot_reception  | "rf"      | "foot reception"  | :reception
+  thigh_reception | "rt"      | "thigh reception" | :reception
+  chest_reception | "rc"      | "chest reception" | :reception
+  head_reception  | "rh"      | "head reception"  | :reception
+  high_set        | "fh"      | "high set"        | :set
+  quick_set       | "fq"      | "quick set"       | :set
+  wide_set        | "fw"      | "wide set"        | :set
+  roll_spike      | "ar"      | "roll spike"      | :attack
+  sunback_spike   | "as"      | "sunback spike"   | :attack
+  scissor_spike   | "ac"      | "scissor spike"   | :attack
+  header          | "ah"      | "header"          | :attack
+  tap             | "at"      | "tap"             | :attack
+  free_ball       | "af"      | "free ball"       | :attack
+  leg_block       | "bl"      | "leg block"       | :block
+  back_block      | "bb"      | "back block"      | :block
 }
+
+pub fn Kind.is_serve(self) -> Bool { @phase is :serve }
 
 pub fn Kind.from_code(code: Str) -> Kind? {
   for kind in Kind.all {
