@@ -3,7 +3,7 @@ import ./filter { Filter }
 import ./play { Play, Plays }
 import ./ranking { Minimum }
 import ./rows { Order, Row, Subject }
-import ./step { Choice, Split, Step }
+import ./step { Choice, Skip, Split, Step }
 import ./tournament { Rally }
 
 pub const usual_minimum = 10
@@ -12,6 +12,8 @@ pub const usual_minimum = 10
 pub data Query {
   filter: Filter = Filter {},
   path: List<Choice> = [],
+  // The open step's own skip. Those on the way to it are in `path`.
+  skip: Skip? = none,
   split: Split = :by_kind,
   order: Order = :most_tried,
   minimum: Minimum = usual_minimum,
@@ -27,7 +29,8 @@ spec fn Query.reached(self, plays: Plays) -> [Frozen<Play>] {
 // The row has all of the rallies that fit the filter, the open touches and its own subject, and no
 // others. Its counts and its court are made from those.
 spec fn is_right(row: Row, plays: Plays, query: Query) -> Bool {
-  covered = query.reached(plays).filter(play => row.subject.covers(play.value, query.path.size))
+  covered =
+    query.reached(plays).filter(play => row.subject.covers(play.value, query.path, query.skip))
   identical(row.plays, covered)
     and row.has_own_tally(query.path)
     and row.points_at_own_touch(query.path)
@@ -46,13 +49,15 @@ fn rows_for(plays: Plays, query: Query) -> List<Row> {
 
   // Each of the step's rallies is in exactly one of the rows under the first.
   claim every play in query.reached(plays) {
-    result[1..].count(row => row.subject.covers(play.value, query.path.size)) == 1
+    result[1..].count(row => row.subject.covers(play.value, query.path, query.skip)) == 1
   }
 
   // So a court never shows where some other kind of touch landed, or another team's or player's.
   claim every row in result {
     if row.touch(query.path) is some(choice) {
-      every play in row.plays { step.goes_on_by(play.value, row.touch_at, choice) }
+      every play in row.plays {
+        step.is_touch(play.value, row.position_in(play.value), choice)
+      }
     }
   }
 
@@ -63,8 +68,8 @@ fn rows_for(plays: Plays, query: Query) -> List<Row> {
     if row.plays.size < query.minimum { row.rank is none | some(:too_rare) }
   }
 
-  here = Step.at(query.filter.apply(plays), query.path, query.split)
-  rows.of_step(here, query.path, query.minimum, query.order)
+  here = Step.at(query.filter.apply(plays), query.path, query.split, query.skip)
+  rows.of_step(here, query.path, query.skip, query.minimum, query.order)
 }
 
 pub type Explorer {
@@ -118,15 +123,21 @@ pub fn Explorer.change_minimum(edit self, change: i8) {
   if Minimum.of(changed) is some(minimum) { @ask(Query { ..@query, minimum }) }
 }
 
+pub fn Explorer.skip_to(edit self, skip: Skip) {
+  claim @query == Query { ..old @query, skip } and @selected == 0
+
+  @show(Query { ..@query, skip }, :whole_step)
+}
+
 pub fn Explorer.open(edit self, choice: Choice) {
-  claim @query.path == old @query.path + [choice] and @selected == 0
+  claim @query.path == old @query.path + [choice] and @query.skip is none and @selected == 0
 
   // The step that opens has the rallies, the counts and the court that its branch had.
   claim every row in old @rows {
     if row.subject == :branch(choice) { @rows[0].shows_the_same_as(row) }
   }
 
-  @show(Query { ..@query, path: @query.path + [choice] }, :whole_step)
+  @show(Query { ..@query, path: @query.path + [choice], skip: none }, :whole_step)
   prove every row in old @rows {
     if row.subject == :branch(choice) { @rows[0].shows_the_same_as(row) }
   } by {
@@ -153,10 +164,14 @@ proof fn opening_shows_the_branch(
   prove identical(top.plays, row.plays)
 }
 
-// Goes back one touch, and selects the branch that was open.
+// Undoes the table's skip, if it has one. Otherwise it goes back to the table before, and selects
+// the branch that was open.
 pub fn Explorer.go_back(edit self) {
+  if @query.skip is not none { return @show(Query { ..@query, skip: none }, :whole_step) }
+
   var query = copy @query
   left = query.path.pop() else return
+  query.skip = left.skip
   @show(query, :branch(left))
 }
 

@@ -57,3 +57,38 @@ test "best first goes by the ranking, and puts rare choices last even if they al
   expect summary(with_rare)[2..] == ["Their foot reception 1/2", "Their head reception 1/1"]
   expect with_rare.rows[3].rank == :too_rare
 }
+
+const our_attack = Skip { side: :ours, phase: :attack }
+const roll_spike = Choice { side: :ours, kind: :roll_spike, skip: our_attack }
+
+fn at_our_attacks() -> Explorer {
+  var explorer = Explorer.new(fixtures.read(fixtures.attacks).rallies, "THA")
+  explorer.skip_to(our_attack)
+  explorer
+}
+
+test "after a skip, a rally goes by its first such touch, wherever that fell" {
+  explorer = at_our_attacks()
+  expect summary(explorer) == ["all 3/6", "ended 1/2", "Our roll spike 2/3", "Our tap 0/1"]
+  spikes = explorer.rows[2]
+  expect fixtures.line_numbers(spikes.plays) == [7, 8, 11]
+  expect spikes.plays.map(each => spikes.touch_at(each.value)) == [3, 6, 2]
+}
+
+test "a player's later attack isn't in his branch, before or after it's opened" {
+  var explorer = at_our_attacks()
+  explorer.toggle_split()
+  expect fixtures.line_numbers(explorer.rows[2].plays) == [7, 8]
+  explorer.open(Choice { ..roll_spike, player: play.Player { team: "THA", shirt: 3 } })
+  expect fixtures.line_numbers(explorer.rows[0].plays) == [7, 8]
+}
+
+test "a branch opens on what came straight after, and going back undoes one move at a time" {
+  var explorer = at_our_attacks()
+  explorer.open(roll_spike)
+  expect summary(explorer) == ["all 2/3", "ended 1/1", "Their foot reception 1/2"]
+  explorer.go_back()
+  expect explorer.query == Query { skip: our_attack } and explorer.selected == 2
+  explorer.go_back()
+  expect explorer.query == Query {} and explorer.selected == 0
+}

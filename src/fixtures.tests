@@ -33,6 +33,17 @@ pub const two_matches = """
   4-8 THA1 sl net > KOR
   """
 
+// Its rallies are on lines 6 to 9, 11 and 12, and THA attacks twice in the one on line 9.
+pub const attacks = opening + """
+  0-0 THA1 sl a6 > THA
+  1-0 MAS1 sd b3, THA1 rf b3, THA2 fq c3, THA3 ar a5 > THA
+  2-0 THA1 sl c5, MAS1 rf b4, MAS2 fh a4, MAS3 as b2, THA1 rt b3, THA2 fh a3, THA3 ar c6, MAS1 rf out > THA
+  3-0 MAS1 si a1, THA1 rf b3, THA2 fh b3, THA3 at b4, MAS1 rf b4, MAS2 fh c4, MAS3 ar b2, THA1 rf b3, THA2 fq b3, THA3 ar out > MAS
+  near MAS
+  3-1 MAS1 sd b5, THA1 rh b4, THA2 ar c2, MAS1 rf b3, MAS2 fh b3, MAS3 ar a6 > MAS
+  3-2 THA1 sl net > MAS
+  """
+
 pub fn read(text: Str) -> Tournament {
   var reader = shorthand.Reader.new()
   reader.add_file("cup.txt", text)

@@ -44,7 +44,10 @@ pub fn list(app: App, was_selected: Size) -> Screen {
     )
   })
 
-  if not row.plays.is_empty() and is_open_pressed() { return :replay(selected, row.touch_at) }
+  if not row.plays.is_empty() and is_open_pressed() {
+    return :replay(selected, row.touch_at(row.plays[selected].value))
+  }
+
   if is_back_pressed() { :branches } else { :rallies(selected) }
 }
 

@@ -3,25 +3,25 @@
 import ./court { Side, Zone }
 import ./play { Play, Plays }
 import ./ranking { Minimum, Rank, Tally }
-import ./step { Branch, Choice, Step }
+import ./step { Branch, Choice, Skip, Step }
 
+// After a skip, `ended` is for the rallies that ended without such a touch.
 pub type Subject = whole_step | ended | branch(Choice)
 
-// Whether a row is meant to have this rally, of those that reached a step with `depth` open
-// touches.
-pub spec fn Subject.covers(self, play: Play, depth: Int) -> Bool {
+// Whether a row is meant to have this rally, of those that reached the step at the end of `path`.
+pub spec fn Subject.covers(self, play: Play, path: [Choice], skip: Skip?) -> Bool {
   match self {
     :whole_step => true
-    :ended => play.shots.size == depth
-    :branch(choice) => step.goes_on_by(play, depth, choice)
+    :ended => step.next_at(play, path, skip) is none
+    :branch(choice) => step.goes_on_by(play, path, choice)
   }
 }
 
 pub data Row {
   subject: Subject,
   plays: Plays,
-  // The position in each play of the touch that this row is about.
-  touch_at: Size,
+  // The way to the touch that this row is about, whose position may differ from play to play.
+  path: List<Choice>,
   tally: Tally,
   rank: Rank? = none,
 }
@@ -38,13 +38,17 @@ pub spec fn Row.has_own_tally(self, path: [Choice]) -> Bool {
     and @tally.won == @plays.count(play => play.winner == @tally.side)
 }
 
-// Before any touch is opened, the step's own row points at the serves.
 pub spec fn Row.points_at_own_touch(self, path: [Choice]) -> Bool {
-  @touch_at == if @subject is :branch(_) or path.size == 0 { path.size } else { path.size - 1 }
+  @path == if @subject is :branch(choice) { path + [choice] } else { path }
+}
+
+// Before any touch is opened, the step's own rows point at the serves.
+pub spec fn Row.position_in(self, play: Play) -> Int {
+  max((step.depth_after(play, @path) else 0) - 1, 0)
 }
 
 pub spec fn Row.shows_the_same_as(self, other: Row) -> Bool {
-  identical(@plays, other.plays) and @tally == other.tally and @touch_at == other.touch_at
+  identical(@plays, other.plays) and @tally == other.tally and @path == other.path
 }
 
 // Each branch has the rank of its own tally among all of the table's branches, and no other row has
@@ -60,14 +64,26 @@ pub spec fn have_own_ranks(rows: [Row], minimum: Minimum) -> Bool {
   }
 }
 
+// The position of the row's touch in one of its rallies.
+pub fn Row.touch_at(self, play: Play) -> Size {
+  claim result == @position_in(play)
+
+  depth = step.follow(play, @path) else panic("a row only has rallies that reach its touch")
+  max(depth - 1, 0)
+}
+
 // How many of the row's touches landed in each zone.
 pub fn Row.landings(self) -> Map<Zone, Size> {
   claim every zone: Zone {
-    (result.get(zone) else 0) == @plays.count(play => play.shots.get(@touch_at)?.zone == zone)
+    (result.get(zone) else 0)
+      == @plays.count(play => play.shots.get(@position_in(play.value))?.zone == zone)
   }
 
   var counts = Map<Zone, Size>()
-  for play in @plays { counts.get_or_insert(play.shots[@touch_at].zone, 0) += 1 }
+  for play in @plays {
+    counts.get_or_insert(play.shots[@touch_at(play.value)].zone, 0) += 1
+  }
+
   counts
 }
 
@@ -76,8 +92,14 @@ pub table Order | title: Str {
   best_first    | "best first"
 }
 
-pub fn of_step(here: Step, path: [Choice], minimum: Minimum, order: Order) -> List<Row> {
-  proved require here.is_split_at(path.size)
+pub fn of_step(
+  here: Step,
+  path: [Choice],
+  skip: Skip?,
+  minimum: Minimum,
+  order: Order,
+) -> List<Row> {
+  proved require here.is_split_at(path, skip)
 
   // The first row counts the step's rallies, and the others count its parts.
   claim result.size >= 1 and result[0].tally.seen == here.plays.size
@@ -87,13 +109,13 @@ pub fn of_step(here: Step, path: [Choice], minimum: Minimum, order: Order) -> Li
     == step.wins(here.ended, :ours) + here.branches.sum(branch => step.wins(branch.plays, :ours))
   claim result[0].subject is :whole_step
   claim every row in result {
-    identical(row.plays, here.plays.filter(play => row.subject.covers(play.value, path.size)))
+    identical(row.plays, here.plays.filter(play => row.subject.covers(play.value, path, skip)))
   }
 
   claim every play in here.plays {
-    result[1..].count(row => row.subject.covers(play.value, path.size))
-      == here.branches.count(branch => step.goes_on_by(play.value, path.size, branch.choice))
-        + if play.shots.size == path.size { 1 } else { 0 }
+    result[1..].count(row => row.subject.covers(play.value, path, skip))
+      == here.branches.count(branch => step.goes_on_by(play.value, path, branch.choice))
+        + if step.next_at(play.value, path, skip) is none { 1 } else { 0 }
   }
 
   claim every row in result { row.has_own_tally(path) and row.points_at_own_touch(path) }
@@ -101,20 +123,14 @@ pub fn of_step(here: Step, path: [Choice], minimum: Minimum, order: Order) -> Li
 
   // Before any touch is opened, the step is about the serves, and its wins are ours.
   side: Side = path.last()?.side else :ours
-  touch_at = max(path.size - 1, 0)
   var rows: List<Row> = [
-    Row { subject: :whole_step, plays: here.plays, touch_at, tally: tally_of(here.plays, side) },
+    Row { subject: :whole_step, plays: here.plays, path, tally: tally_of(here.plays, side) },
   ]
-  if not path.is_empty() or not here.ended.is_empty() {
-    rows.push(Row {
-      subject: :ended,
-      plays: here.ended,
-      touch_at,
-      tally: tally_of(here.ended, side),
-    })
+  if skip is not none or not path.is_empty() or not here.ended.is_empty() {
+    rows.push(Row { subject: :ended, plays: here.ended, path, tally: tally_of(here.ended, side) })
   }
 
-  rows + branch_rows(here.branches, path.size, minimum, order)
+  rows + branch_rows(here.branches, path, minimum, order)
 }
 
 spec fn Row.is_for(self, branch: Branch) -> Bool {
@@ -127,17 +143,17 @@ fn tally_of(plays: Plays, side: Side) -> Tally {
   Tally { side, seen: plays.size, won: step.wins(plays, side) }
 }
 
-fn branch_rows(branches: [Branch], touch_at: Size, minimum: Minimum, order: Order) -> List<Row> {
+fn branch_rows(branches: [Branch], path: [Choice], minimum: Minimum, order: Order) -> List<Row> {
   claim result.sum(row => row.tally.seen) == branches.sum(branch => branch.plays.size)
   claim result.sum(row => row.tally.our_points())
     == branches.sum(branch => step.wins(branch.plays, :ours))
   claim every row in result {
-    row.touch_at == touch_at and any branch in branches { row.is_for(branch) }
+    row.points_at_own_touch(path) and any branch in branches { row.is_for(branch) }
   }
 
   claim every play: Play {
-    result.count(row => row.subject.covers(play, touch_at))
-      == branches.count(branch => step.goes_on_by(play, touch_at, branch.choice))
+    result.count(row => row.subject is :branch(choice) and step.goes_on_by(play, path, choice))
+      == branches.count(branch => step.goes_on_by(play, path, branch.choice))
   }
 
   claim have_own_ranks(result, minimum)
@@ -145,7 +161,7 @@ fn branch_rows(branches: [Branch], touch_at: Size, minimum: Minimum, order: Orde
   var rows = branches.map(branch => Row {
     subject: :branch(branch.choice),
     plays: branch.plays,
-    touch_at,
+    path: path + [branch.choice],
     tally: tally_of(branch.plays, branch.choice.side),
   })
 

@@ -38,11 +38,11 @@ test "a path that nobody took has no rallies" {
 }
 
 // Checks this step and all those below it, and returns the lines of the rallies that ended in them.
-fn walk(plays: Plays, path: List<Choice>, splits: [Split]) -> List<Size> {
-  step = Step.at(plays, path, splits.get(path.size) else :by_kind)
+fn walk(plays: Plays, path: List<Choice>, splits: [Split], skips: [Skip?]) -> List<Size> {
+  step = Step.at(plays, path, splits.get(path.size) else :by_kind, skips.get(path.size) else none)
   var ended = fixtures.line_numbers(step.ended)
   for branch in step.branches {
-    below = walk(plays, path + [branch.choice], splits)
+    below = walk(plays, path + [branch.choice], splits, skips)
     expect below.sorted() == fixtures.line_numbers(branch.plays)
     ended += below
   }
@@ -52,12 +52,15 @@ fn walk(plays: Plays, path: List<Choice>, splits: [Split]) -> List<Size> {
 
 // With so few kinds and players, rallies often begin alike.
 type Few = Int where 0 <= it <= 1
+type FewKinds = Int where 0 <= it <= 2
 
-fn made_up_play(line_number: Size, touches: [(Side, Few, Few)]) -> Play {
+const kinds: [Kind; 3] = [:tap, :roll_spike, :high_set]
+
+fn made_up_play(line_number: Size, touches: [(Side, Few, FewKinds)]) -> Play {
   shots = touches.map(((side, shirt, kind)) => Shot {
     side,
     player: Player { team: side.name, shirt },
-    kind: Kind.all[kind],
+    kind: kinds[kind],
     zone: :net,
   })
 
@@ -65,11 +68,14 @@ fn made_up_play(line_number: Size, touches: [(Side, Few, Few)]) -> Play {
   Play { ..model, shots, source: tournament.Source { file: "", line_number, text: "" } }
 }
 
-test "opening every branch finds each rally once" (
-  rallies: List<List<(Side, Few, Few)>>,
+test "opening every branch finds each rally once, with skips or without" (
+  rallies: List<List<(Side, Few, FewKinds)>>,
   splits: List<Split>,
+  targets: List<(Side, FewKinds)?>,
 ) {
   var plays: Plays = []
   for index, touches in rallies { plays.push(Frozen.of(made_up_play(index, touches))) }
-  expect walk(plays, [], splits).sorted() == fixtures.line_numbers(plays)
+  skips =
+    targets.map(target => target.map(((side, kind)) => Skip { side, phase: kinds[kind].phase }))
+  expect walk(plays, [], splits, each(skips, [])).sorted() == fixtures.line_numbers(plays)
 }
