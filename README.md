@@ -31,11 +31,37 @@ The first row is the step that's open, and the Rallies under it add up to its ow
 
 Our choices are ranked apart from theirs. Theirs are those of all opponents together, even by player, unless you pick one. A choice that was seen in fewer than 10 rallies has only its counts. The court shows where the selected row's touches landed. Our half is always at the bottom, and left and right are ours in both halves.
 
+### Skipping ahead
+Touch by touch, the counts run out before the attacks. So `n` skips to our next reception, set, attack or block, or to theirs. A dig is a reception. On the sample's first screen, pick "Our next attack":
+```
+ Thailand against all opponents · any score · whole sets
+ Start
+╭ Our next attack, most tried first ───────────────────╮     Our roll spike
+│Touch                    Rallies    Won Rate Rank     │ ┌───── their end ─────┐
+│All our rallies              256    130  51%          │ │▓▓▓7▓▓▓▓▓▓6▓▓▓░░░2░░░│
+│ Ended without one           142     54  38%          │ │██11███▒▒▒5▒▒▒▓▓▓7▓▓▓│
+│ Our roll spike               59     41  69% 2        │ │▓▓▓8▓▓▓░░░2░░░▒▒▒5▒▒▒│
+│ Our sunback spike            26     19  73% 1 best   │ ╞═════════════════════╡
+│ Our tap                      14      9  64% 3 worst  │ │   ·      ·      ·   │
+│ Our free ball                 6      0      too few  │ │   ·      ·      ·   │
+│ Our header                    5      4      too few  │ │   ·      ·      ·   │
+│ Our scissor spike             4      3      too few  │ └────── our end ──────┘
+│                                                      │      net 5   out 1
+│Won is ours here: we won 41, they won 18.             │
+│Too few: under 10 rallies. + and - change that.       │
+╰──────────────────────────────────────────────────────╯
+```
+Each rally goes by the first such touch after the last open one, and those that have none are in "Ended without one". So a rally where we tap and later roll spike is under the tap alone. A rally's later attacks are reached by skipping again: open the tap, and press `n` there.
+
+Opening a branch shows what came straight after that touch, and the trail marks the skip, as in "Start › next attack: Our roll spike". Going back returns to the skipped table, and then to the same step's ordinary one.
+
+### Keys
 | Key | What it does |
 |-|-|
 | Up, Down | selects a row |
 | Enter or Right | opens a branch, or the rallies of another row, or one rally touch by touch |
 | Left, Esc or Backspace | goes back |
+| `n` | skips to a team's next reception, set, attack or block |
 | `r` | lists the selected row's rallies |
 | `t` | picks the team whose side you take |
 | `o` | filters by opponent |

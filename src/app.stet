@@ -59,6 +59,12 @@ pub fn App.pick(edit self, action: Action) {
       and identical(@explorer.plays, old @explorer.plays)
   }
 
+  // Nor does a skip, which takes the place of any that the table had.
+  claim if action is :skip_to(skip) {
+    @explorer.query == Query { ..old @explorer.query, skip }
+      and identical(@explorer.plays, old @explorer.plays)
+  }
+
   // Nothing is left over from the other team's side, and the score's filters are kept.
   claim if action is :take_side(team) and team != old @explorer.team {
     @explorer.team == team
@@ -67,19 +73,21 @@ pub fn App.pick(edit self, action: Action) {
         ..old @explorer.query,
         filter: Filter { ..old @explorer.query.filter, opponent: none },
         path: [],
+        skip: none,
       }
   }
 
   @menu = none
   match action {
     :apply(filter) => @explorer.ask(Query { ..@explorer.query, filter })
+    :skip_to(skip) => @explorer.skip_to(skip)
     :take_side(team) => if team != @explorer.team { @take_side(team) }
   }
 }
 
-// The open touches and the opponent only made sense from the other team's side.
+// The open touches, the skips and the opponent only made sense from the other team's side.
 fn App.take_side(edit self, team: Str) {
   filter = Filter { ..@explorer.query.filter, opponent: none }
-  query = Query { ..@explorer.query, filter, path: [] }
+  query = Query { ..@explorer.query, filter, path: [], skip: none }
   @explorer = Explorer.new(@tournament.rallies, team, query)
 }

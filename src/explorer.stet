@@ -104,6 +104,14 @@ pub fn Explorer.count_under(self, filter: Filter) -> Size {
   @plays.count(play => filter.keeps(play.value) and step.follows(play.value, @query.path))
 }
 
+// How many of this step's rallies have a touch for the skip to stop at.
+pub fn Explorer.count_with(self, skip: Skip) -> Size {
+  claim result
+    == @query.reached(@plays).count(play => step.next_at(play.value, @query.path, skip) is not none)
+
+  @rows[0].plays.count(play => step.find_next(play.value, @query.path, skip) is not none)
+}
+
 // The selection stays on what it was on, if that still has a row.
 pub fn Explorer.ask(edit self, take query: Query) { @show(query, @selected_row().subject) }
 

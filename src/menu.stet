@@ -1,11 +1,14 @@
-// The lists from which the coach picks a team or a filter.
+// The lists from which the coach picks a team, a filter or a skip.
+import ./court { Side }
 import ./explorer { Explorer }
 import ./filter { Filter, Standing }
-import ./tournament { Tournament }
+import ./step { Skip }
+import ./tournament { Phase, Tournament }
 
-pub type Action = take_side(team: Text) | apply(Filter)
+pub type Action = take_side(team: Text) | apply(Filter) | skip_to(Skip)
 
 // For a filter, `rallies` is how many the step would have under it. For a team, it's all of theirs.
+// For a skip, it's those of the step that have such a touch to come.
 // An item whose title is a team's name has that team's `code`.
 pub data Item { title: Text, code: Text? = none, rallies: Size, action: Action }
 
@@ -59,6 +62,23 @@ pub fn starting_points(explorer: Explorer) -> Menu {
   })
 
   menu_at("Once either team has", items, :apply(current))
+}
+
+pub fn skips(explorer: Explorer) -> Menu {
+  var items = List<Item>()
+  for side in Side.all {
+    for phase in Phase.all.filter(each => each is not :serve) {
+      skip = Skip { side, phase }
+      items.push(Item {
+        title: skip.title(),
+        rallies: explorer.count_with(skip),
+        action: :skip_to(skip),
+      })
+    }
+  }
+
+  current: Action = if explorer.query.skip is some(skip) { :skip_to(skip) } else { items[0].action }
+  menu_at("Skip to", items, current)
 }
 
 fn filter_item(explorer: Explorer, title: Str, filter: Filter) -> Item {

@@ -13,6 +13,7 @@ const columns = [
 const max_rows = 14
 
 pub fn shortcuts(edit app: App) {
+  if ui.is_pressed(:char('n'), help: "skip") { app.menu = menu.skips(app.explorer) }
   if ui.is_pressed(:char('t'), help: "team") {
     app.menu = menu.teams(app.tournament, app.explorer.team)
   }

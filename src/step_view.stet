@@ -32,7 +32,8 @@ pub fn show(edit app: App) {
 }
 
 fn table_and_court(edit explorer: Explorer, has_court: Bool) {
-  title = "What came next, {explorer.query.order.title}"
+  heading = explorer.query.skip?.title() else "What came next"
+  title = "{heading}, {explorer.query.order.title}"
   minimum = explorer.query.minimum.with_noun("rally", "rallies")
   muted = ui.theme().muted
   ui.row(height: :fill, gap: 1, () => {
@@ -83,15 +84,16 @@ pub fn row_title(row: Row, query: Query) -> Text {
     } else {
       "All our rallies"
     }
-    :ended => "Ended here"
+    :ended => if query.skip is none { "Ended here" } else { "Ended without one" }
     :branch(choice) => choice.title()
   }
 }
 
-// The rallies that ended at a step have no next touch, so their court shows the step's own.
+// The rallies that ended at a step have no next touch, so their court shows the step's own. After
+// a skip, that needn't be their last.
 fn court_title(row: Row, query: Query) -> Text {
-  if row.subject is :whole_step and query.path.is_empty() { return "Both teams' serves" }
-  if row.subject is :ended { "The last touch" } else { row_title(row, query) }
+  if row.subject is :ended and query.skip is none { return "The last touch" }
+  row.path.last()?.title() else "Both teams' serves"
 }
 
 // The Won column changes teams from row to row.

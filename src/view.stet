@@ -45,7 +45,8 @@ fn scope(app: App, columns: Int) -> Text {
 fn trail(path: [Choice], columns: Int) -> Text {
   var text = ""
   for choice in reverse path {
-    longer = " › {choice.title()}{text}"
+    mark: Text = if choice.skip is some(skip) { "next {skip.phase.name}: " } else { "" }
+    longer = " › {mark}{choice.title()}{text}"
     if tui.display_width("Start{longer}") > columns { return "…{text}" }
     text = longer
   }

@@ -3,6 +3,7 @@ import ./fixtures
 
 const down = "\x1b[B"
 const left = "\x1b[D"
+const home = "\x1b[H"
 const enter = "\r"
 
 fn render(edit session: ui.Session, edit app: App) -> tui.Frame {
@@ -229,7 +230,7 @@ test "a filter that leaves nothing shows an empty step" {
 }
 
 test "leaving a menu changes nothing" {
-  expect screen_after([down, enter, each("t", "o", "s", "l"), down, left])
+  expect screen_after([down, enter, each("t", "o", "s", "l", "n"), down, left])
     == screen_after([down, enter])
 }
 
@@ -319,7 +320,7 @@ test "+ and - move the line for too few, which stops at one rally" {
 
 test "the step's screen lists all of its keys" {
   expect screen_after([])
-    .contains(each("r rallies", "p by player", "s score", "l late points", "q quit"))
+    .contains(each("n skip", "r rallies", "p by player", "s score", "l late points", "q quit"))
 }
 
 test "whatever is pressed, the rows add up and the screen can be drawn" (
@@ -339,4 +340,180 @@ test "whatever is pressed, the rows add up and the screen can be drawn" (
     parts = shown[1..].flat_map(row => fixtures.line_numbers(row.plays))
     expect parts.sorted() == fixtures.line_numbers(shown[0].plays)
   }
+}
+
+fn row_at(at: Int) -> Text { home + down.repeat(at) }
+
+fn open_row(at: Int) -> Text { row_at(at) + enter }
+
+// The items are our reception, set, attack and block, and then theirs.
+fn skip_to(item: Int) -> Text { "n" + open_row(item) }
+
+// The usual minimum comes down to one rally.
+const rank_all = "-".repeat(9)
+const our_attacks = rank_all + skip_to(2)
+const our_spike = our_attacks + open_row(2)
+
+fn skipped_table(keys: [Str]) -> List<Text> { table_after(keys, fixtures.attacks) }
+
+fn skipped_screen(keys: [Str]) -> Text { screen_after(keys, fixtures.attacks) }
+
+fn selected_after(keys: [Str]) -> Text { ui.highlighted_text(frame_after(keys, fixtures.attacks)) }
+
+// The court's title, and each place that has a count, from their back left to the net and out.
+fn court_after(keys: [Str]) -> List<Text> {
+  lines = frame_after(keys, fixtures.attacks).text().lines().map(line => line.char_list())
+  var court = lines[2..=18]
+    .filter(line => line.size > 57)
+    .map(line => line[57..].map(c => "{c}").join(""))
+    .join("\n")
+  for drawn in ["░", "▒", "▓", "█", "│"] { court = court.replace(drawn, " ") }
+  (title, some(cells)) = court.cut('\n') else panic("a court has a title")
+  counts = cells.replace("·", "0").words().filter_map(word => word.to_int())
+
+  var places = List<Text>()
+  for depth in [
+    "their back", "their middle", "their front", "our front", "our middle", "our back",
+  ] {
+    for lane in ["left", "center", "right"] { places.push("{depth} {lane}") }
+  }
+
+  var found: List<Text> = [title.trim()]
+  for at, place in places + ["net", "out"] {
+    if counts[at] > 0 { found.push("{counts[at]} {place}") }
+  }
+
+  found
+}
+
+test "the skip menu counts the step's rallies that have each touch to come, whatever the skip" {
+  menu = skipped_screen([each("", our_attacks), "n"])
+  expect menu.contains("╭ Skip to ")
+  expect menu.split_text("│")
+      .map(cell => "{cell.trim()}")
+      .filter(cell => cell.contains(" next ") and not cell.contains("╭"))
+    == [
+      "Our next reception 4",
+      "Our next set 3",
+      "Our next attack 4",
+      "Our next block 0",
+      "Their next reception 3",
+      "Their next set 3",
+      "Their next attack 3",
+      "Their next block 0",
+    ]
+  expect skipped_screen([our_spike, "n"]).contains(each("Our next attack 0", "Their next attack 1"))
+}
+
+test "the skip menu opens on the skip that's in use, and closing it changes nothing" {
+  expect selected_after([our_attacks, "n"]).contains("Our next attack")
+  expect frame_after([our_attacks, down, "n", down, left], fixtures.attacks).runs()
+    == frame_after([our_attacks, down], fixtures.attacks).runs()
+}
+
+test "a skip keeps the top row and selects it, and ranks the first such touches under it" {
+  expect skipped_table([our_attacks]) == [
+    "All our rallies 6 3 50%",
+    "Ended without one 2 1 50%",
+    "Our roll spike 3 2 67% 1 best",
+    "Our tap 1 0 0% 2 worst",
+  ]
+  expect skipped_screen([our_attacks]).contains("Start\n╭ Our next attack, most tried first ")
+  expect skipped_screen([our_attacks, "b"]).contains("╭ Our next attack, best first ")
+  expect selected_after([down, our_attacks, each("", down + skip_to(2))])
+    .contains("All our rallies")
+  expect skipped_table([our_attacks, "+"])[2..]
+    == ["Our roll spike 3 2 67% -", "Our tap 1 0 too few"]
+  expect skipped_table([our_attacks, "p"])[2..] == [
+    "THA3 roll spike 2 2 100% 1 best",
+    "THA3 tap 1 0 0% 2 worst",
+    "THA2 roll spike 1 0 0% 2 worst",
+  ]
+}
+
+test "after a skip, a row's court and its rallies go by its own touch in each" {
+  spikes = our_attacks + row_at(2)
+  expect court_after([spikes]) == ["Our roll spike", "1 their back right", "2 their middle left"]
+
+  (at, line, touch) = each((0, 7, 4), (1, 8, 7), (2, 11, 3))
+  expect skipped_screen([spikes, "r"]).contains("Our roll spike: 3 rallies")
+  rally = each(spikes, our_spike) + "r" + open_row(at)
+  expect skipped_screen([rally]).contains("cup.txt:{line}\n")
+  expect selected_after([rally]).trim().starts_with("{touch} ")
+}
+
+test "the rallies that ended without one go by the top row's touch, which isn't called the last" {
+  expect court_after([our_attacks, down]) == ["Both teams' serves", "1 their back left", "1 net"]
+  expect court_after([our_spike, skip_to(6), down])
+    == ["Our roll spike", "1 their back right", "1 their middle left"]
+  expect court_after([our_spike, down]) == ["The last touch", "1 their middle left"]
+}
+
+test "a touch that was skipped to opens on what came straight after, and he can skip again" {
+  expect skipped_screen([our_spike])
+    .contains("Start › next attack: Our roll spike\n╭ What came next")
+  expect skipped_table([our_spike])
+    == ["Our roll spike 3 2 67%", "Ended here 1 1 100%", "Their foot reception 2 1 50% -"]
+  expect skipped_screen([our_spike, open_row(2)])
+    .contains("Start › next attack: Our roll spike › Their foot reception\n")
+
+  // Their sunback spike on line 8 came before ours.
+  expect skipped_table([our_spike, skip_to(6)])
+    == ["Our roll spike 3 2 67%", "Ended without one 2 2 100%", "Their roll spike 1 1 100% -"]
+}
+
+test "going back undoes a skip, then a branch, then the skip before it" {
+  deepest = our_spike + skip_to(6)
+  expect skipped_screen([deepest, left]) == skipped_screen([our_spike])
+  expect skipped_screen([deepest, left, left]) == skipped_screen([our_attacks, row_at(2)])
+  expect selected_after([deepest, left, left]).contains("Our roll spike")
+  expect skipped_screen([deepest, left, left, left]) == skipped_screen([rank_all])
+}
+
+test "a rally's later attack is reached by skipping again" {
+  keys = our_attacks + open_row(3) + skip_to(2)
+  expect skipped_table([keys])
+    == ["Our tap 1 0 0%", "Ended without one 0 0", "Our roll spike 1 0 0% -"]
+  expect court_after([keys, row_at(2)]) == ["Our roll spike", "1 out"]
+}
+
+test "a skip may stop at the very next touch, and another replaces it, even with no rallies" {
+  serve = rank_all + open_row(1)
+  keys = serve + skip_to(4)
+  expect skipped_table([keys])
+    == ["Our instep serve 3 2 67%", "Ended without one 2 1 50%", "Their foot reception 1 0 0% -"]
+  expect court_after([keys, row_at(2)]) == ["Their foot reception", "1 their front center"]
+  expect skipped_table([keys, skip_to(3)])
+    == ["Our instep serve 3 2 67%", "Ended without one 3 2 67%"]
+  expect skipped_screen([keys, skip_to(3), left]) == skipped_screen([serve])
+}
+
+test "a filter keeps the skips and counts with them, and another team clears them" {
+  expect skipped_screen([our_spike, "l"]).contains("from 2 points 2")
+  late = our_spike + "l" + open_row(2)
+  expect skipped_table([late])
+    == ["Our roll spike 2 1 50%", "Ended here 0 0", "Their foot reception 2 1 50% -"]
+  expect skipped_screen([late]).contains("Start › next attack: Our roll spike\n")
+  expect skipped_table([our_spike, skip_to(6), "l", open_row(2)])[1..]
+    == ["Ended without one 1 1 100%", "Their roll spike 1 1 100% -"]
+
+  malaysia = [late, each("", skip_to(6)), "t", open_row(1)].join("")
+  expect skipped_screen([malaysia]).contains("Start\n╭ What came next")
+  expect skipped_table([malaysia])[1..].all(row => row.contains(" serve "))
+}
+
+// This is README.md's picture of a skip.
+test "skipping to our next attack ranks the sample's attacks" {
+  expect table_after([skip_to(2)], fixtures.sample) == [
+    "All our rallies 256 130 51%",
+    "Ended without one 142 54 38%",
+    "Our roll spike 59 41 69% 2",
+    "Our sunback spike 26 19 73% 1 best",
+    "Our tap 14 9 64% 3 worst",
+    "Our free ball 6 0 too few",
+    "Our header 5 4 too few",
+    "Our scissor spike 4 3 too few",
+  ]
+  expect screen_after([skip_to(2), row_at(2)], fixtures.sample)
+    .contains("Won is ours here: we won 41, they won 18.")
 }
