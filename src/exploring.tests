@@ -14,6 +14,7 @@ const enter = "\r"
 // Each number picks one of the rows or items that are on offer.
 type Move =
   | open(u8)
+  | skip(u8)
   | back
   | team(u8)
   | opponent(u8)
@@ -33,19 +34,26 @@ fn keys_for(move: Move, edit coach: Coach, cup: Cup) -> Text {
   match move {
     :open(pick) => {
       lines = coach.table(cup)
-      first_branch = if coach.path.is_empty() { 1 } else { 2 }
+      first_branch = if coach.has_ended_line() { 2 } else { 1 }
       if lines.size == first_branch { return "" }
       at = first_branch + pick % (lines.size - first_branch)
-      coach.path.push(lines[at].0.title)
+      coach.path.push(model.Opened { title: lines[at].0.title, skip: coach.skip.take() })
       to_row(at) + enter
     }
+    :skip(pick) => {
+      coach.skip = model.targets[pick % 8]
+      "n{to_row(pick % 8)}{enter}"
+    }
     :back => {
-      _ = coach.path.pop()
+      coach.skip = if coach.skip is none { coach.path.pop()?.skip } else { none }
       left
     }
     :team(pick) => {
       team = model.teams[pick % 3]
-      if team != coach.team { coach = Coach { ..coach, team, opponent: none, path: [] } }
+      if team != coach.team {
+        coach = Coach { ..coach, team, opponent: none, path: [], skip: none }
+      }
+
       "t{to_row(pick % 3)}{enter}"
     }
     :opponent(pick) => {
@@ -107,7 +115,15 @@ fn court_on(screen: [Text]) -> List<Int> {
   court.replace("·", "0").words().filter_map(word => word.to_int())
 }
 
-// After each move, this checks the table, and then one row's court and rallies.
+// The items of the menu that's open, which is 40 columns wide and in the middle.
+fn menu_on(screen: [Text]) -> List<Text> {
+  top = screen.find_where(line => line.contains("╭ Skip to")) else panic("the menu should be open")
+  screen[top + 2..top + 10].map(
+    line => line.char_list()[21..59].map(c => "{c}").join("").words().list().join(" ")
+  )
+}
+
+// After each move, this checks the table, one row's court and rallies, and the skip menu.
 fn explore(seed: u64, moves: [Move]) {
   cup = model.made_up_cup(seed)
   var coach = Coach {}
@@ -124,6 +140,7 @@ fn explore(seed: u64, moves: [Move]) {
     expect table_on(screen) == lines.map(line => line.1)
     expect court_on(screen) == coach.court(lines[at].0)
     expect table_on(program.press("r")) == coach.rally_list(lines[at].0)
+    expect menu_on(program.press(left + "n")) == coach.skip_menu(cup)
     _ = program.press(left)
   }
 }
@@ -136,7 +153,19 @@ test "the table, the court and the rallies agree with the model's" (seed: u64, m
 // Generated moves seldom get this deep.
 test "they agree all the way to the end of a rally" (seed: u64, split_at: u8) {
   set_time_limit(120s)
-  var moves = List.filled(4, Move.open(0))
-  moves.insert(split_at % 5, :split)
+  var moves = List.filled(model.max_hits, Move.open(0))
+  moves.insert(split_at % (model.max_hits + 1), :split)
   explore(seed, moves)
+}
+
+// Nor do they often open a branch between two skips. Each row that's opened is the busiest.
+test "they agree through several skips, and back again" (
+  seed: u64,
+  first: u8,
+  second: u8,
+  between: Move,
+) {
+  set_time_limit(120s)
+  forward: List<Move> = [:skip(first), :open(0), between, :skip(second), :open(0), :open(0)]
+  explore(seed, forward + List.filled(5, Move.back))
 }

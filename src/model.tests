@@ -1,6 +1,7 @@
 // A slow, plain version of the program, written from README.md. It shares no code with it.
 import random
 
+pub const max_hits = 8
 pub const teams: List<Text> = ["THA", "MAS", "KOR"]
 
 // A landing is told from the side of the team whose half it's in, so it has no end. Depths go from
@@ -8,11 +9,14 @@ pub const teams: List<Text> = ["THA", "MAS", "KOR"]
 type Landing = half(team: Text, depth: Int, lane: Int) | net | out
 
 // With so few kinds, rallies often begin alike.
-table Code | title: Str {
-  sl       | "instep serve"
-  sd       | "drop serve"
-  rf       | "foot reception"
-  at       | "tap"
+table Code | title: Str       | column: Str {
+  sl       | "instep serve"   | "serve"
+  sd       | "drop serve"     | "serve"
+  rf       | "foot reception" | "reception"
+  at       | "tap"            | "attack"
+  ar       | "roll spike"     | "attack"
+  fh       | "high set"       | "set"
+  bl       | "leg block"      | "block"
 }
 
 data Hit { team: Text, shirt: Int, code: Code, landing: Landing }
@@ -52,7 +56,7 @@ fn Cup.add_set(edit self, edit rng: random.Rng, pair: [Str; 2], set: Int) {
 // Returns the hits and the winner. A missed serve is the only hit, and the other team wins.
 fn made_up_rally(edit rng: random.Rng, pair: [Str; 2]) -> (List<Hit>, Text) {
   var hits = List<Hit>(), by = rng.below(2)
-  for number in 0..=rng.below(4) {
+  for number in 0..=rng.below(max_hits) {
     to = if number == 0 { 1 - by } else { rng.below(2) }
     landing: Landing = match rng.below(8) {
       0 => :net
@@ -60,7 +64,7 @@ fn made_up_rally(edit rng: random.Rng, pair: [Str; 2]) -> (List<Hit>, Text) {
       else => :half(pair[to], rng.below(3), rng.below(3))
     }
 
-    code = Code.all[rng.below(2) + if number == 0 { 0 } else { 2 }]
+    code = Code.all[if number == 0 { rng.below(2) } else { 2 + rng.below(2 + rng.below(4)) }]
     hits.push(Hit { team: pair[by], shirt: 1 + rng.below(2), code, landing })
     if number == 0 and landing is :net | :out { return (hits, pair[to]) }
     by = to
@@ -78,20 +82,31 @@ fn square(landing: Landing, near: Str) -> Text {
   }
 }
 
-// What the coach has asked for. `path` has the titles of the rows that he opened.
+// An item of the "Skip to" menu.
+pub data Target { is_ours: Bool, column: Text }
+
+pub const targets = [true, false].flat_map(
+  is_ours => ["reception", "set", "attack", "block"].map(column => Target { is_ours, column })
+)
+
+// A row that the coach opened, and the skip of the table that it was in.
+pub data Opened { title: Text, skip: Target? }
+
+// What the coach has asked for.
 pub data Coach {
   team: Text = "THA",
   opponent: Text? = none,
   standing: Text = "any score",
   from_points: Int = 0,
-  path: List<Text> = [],
+  path: List<Opened> = [],
+  skip: Target? = none,
   by_player: Bool = false,
   best_first: Bool = false,
   minimum: Int = 2,
 }
 
-// `hit_at` is the position in each point of the touch that the line is about.
-pub data Line { title: Text, points: List<Point>, hit_at: Int, is_ours: Bool, won: Int }
+// `hits` has the touch that the line is about in each of its points.
+pub data Line { title: Text, points: List<Point>, hits: List<Hit>, is_ours: Bool, won: Int }
 
 // The opponent, our points and theirs.
 fn Coach.view_of(self, point: Point) -> (Text, Int, Int)? {
@@ -117,12 +132,50 @@ fn Coach.wants(self, point: Point) -> Bool {
     else => true
   }
 
-  for at, title in @path {
-    hit = point.hits.get(at) else return false
-    if title != @name(hit, true) and title != @name(hit, false) { return false }
+  @hits_left(point) is not none
+    and fits_standing
+    and (@opponent else opponent) == opponent
+    and max(ours, theirs) >= @from_points
+}
+
+// Drops the hits that a skip passes over.
+fn Coach.skipped(self, hits: [Hit], skip: Target?) -> List<Hit> {
+  var left = copy hits
+  target = skip else return left
+  while left.first() is some(hit)
+      and target != Target { is_ours: hit.team == @team, column: hit.code.column } {
+    _ = left.remove(0)
   }
 
-  fits_standing and (@opponent else opponent) == opponent and max(ours, theirs) >= @from_points
+  left
+}
+
+// The last hit that's open, or else the serve, and the hits that aren't open yet.
+fn Coach.hits_left(self, point: Point) -> (Hit, List<Hit>)? {
+  var last = copy point.hits[0], left = copy point.hits
+  for opened in @path {
+    left = @skipped(left, opened.skip)
+    if left.is_empty() { return none }
+    last = left.remove(0)
+    if opened.title != @name(last, true) and opened.title != @name(last, false) { return none }
+  }
+
+  (last, left)
+}
+
+fn Coach.open_hit(self, point: Point) -> Hit {
+  (@hits_left(point) else panic("it's at this step")).0
+}
+
+fn Coach.next_hit(self, point: Point, skip: Target?) -> Hit? {
+  @skipped((try @hits_left(point)).1, skip).first()
+}
+
+pub fn Coach.skip_menu(self, cup: Cup) -> List<Text> {
+  targets.map(target => {
+    count = cup.points.count(point => @wants(point) and @next_hit(point, target) is not none)
+    "{if target.is_ours { "Our" } else { "Their" }} next {target.column} {count}"
+  })
 }
 
 fn Coach.name(self, hit: Hit, by_player: Bool) -> Text {
@@ -131,17 +184,19 @@ fn Coach.name(self, hit: Hit, by_player: Bool) -> Text {
 }
 
 // `touch` is the title of the touch whose team the wins belong to.
-fn Coach.line(self, title: Str, touch: Str, hit_at: Int, points: List<Point>) -> Line {
+fn Coach.line(self, title: Str, touch: Str, points: List<Point>, hit_of: fn(Point) -> Hit) -> Line {
   is_ours = ["All", "Our", @team[..]].any(start => touch.starts_with(start))
   won = points.count(point => (point.winner == @team) == is_ours)
-  Line { title, points, hit_at, is_ours, won }
+  Line { title, points, hits: points.map(point => hit_of(point)), is_ours, won }
 }
+
+fn Coach.branch_hit(self, point: Point) -> Hit { @next_hit(point, @skip) else panic("it goes on") }
 
 fn Coach.branches(self, cup: Cup) -> List<Line> {
   cup.points
-    .filter(point => @wants(point) and point.hits.size > @path.size)
-    .group_by(point => @name(point.hits[@path.size], @by_player))
-    .map((title, points) => @line(title, title, @path.size, points))
+    .filter(point => @wants(point) and @next_hit(point, @skip) is not none)
+    .group_by(point => @name(@branch_hit(point), @by_player))
+    .map((title, points) => @line(title, title, points, point => @branch_hit(point)))
 }
 
 // How many of its team's ranked choices did better, and how many did worse.
@@ -169,14 +224,17 @@ fn Coach.counts(self, line: Line) -> Text {
   if line.points.size < @minimum { counts } else { "{counts} {share(line).round()}%" }
 }
 
+pub fn Coach.has_ended_line(self) -> Bool { not @path.is_empty() or @skip is not none }
+
 // Each line of the table, with its text.
 pub fn Coach.table(self, cup: Cup) -> List<(Line, Text)> {
   here = cup.points.filter(point => @wants(point))
-  last = @path.last() else "All our rallies"
-  hit_at = max(@path.size - 1, 0)
-  var top: List<Line> = [@line(last, last, hit_at, here)]
-  if not @path.is_empty() {
-    top.push(@line("Ended here", last, hit_at, here.filter(point => point.hits.size == @path.size)))
+  last = @path.last()?.title else "All our rallies"
+  var top: List<Line> = [@line(last, last, here, point => @open_hit(point))]
+  if @has_ended_line() {
+    title = if @skip is none { "Ended here" } else { "Ended without one" }
+    ended = here.filter(point => @next_hit(point, @skip) is none)
+    top.push(@line(title, last, ended, point => @open_hit(point)))
   }
 
   branches = @branches(cup)
@@ -193,8 +251,8 @@ pub fn Coach.table(self, cup: Cup) -> List<(Line, Text)> {
 // The court's 18 counts as they're read, from their back left, and then those of the net and out.
 pub fn Coach.court(self, line: Line) -> List<Int> {
   var counts = List.filled(20, 0)
-  for point in line.points {
-    cell = match point.hits[line.hit_at].landing {
+  for hit in line.hits {
+    cell = match hit.landing {
       :half(team, depth, lane) if team == @team => 9 + 3 * depth + lane
       :half(_, depth, lane) => 8 - 3 * depth - lane
       :net => 18
