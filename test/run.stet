@@ -11,6 +11,7 @@ const sample: Str = embed "../sample/cup.txt"
 const copies = 300
 
 const down = "\x1b[B"
+const left = "\x1b[D"
 const enter = "\r"
 
 // Each copy's matches get titles of their own, so that they aren't refused as repeats.
@@ -55,6 +56,10 @@ fn main() {
   // The keys to type, and what the screen should then show.
   steps: List<(Text, Text)> = [
     ("", "All our rallies {256 * copies} {130 * copies} 51%"),
+    ("n", "Our next attack {114 * copies}"),
+    (down + down + enter, "Our sunback spike {26 * copies} {19 * copies} 73% 3"),
+    (down + down + enter, "Start › next attack: Our roll spike"),
+    (left + left, "Our instep serve {76 * copies} {41 * copies} 54%"),
     (down + enter, "Their foot reception {21 * copies} {13 * copies} 62% 1 best"),
     ("l", "whole sets {76 * copies}"),
     (enter + "p", "MAS1 foot reception {7 * copies} {4 * copies} 57%"),
