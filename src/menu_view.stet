@@ -13,7 +13,6 @@ const columns = [
 const max_rows = 14
 
 pub fn shortcuts(edit app: App) {
-  if ui.is_pressed(:char('n'), help: "skip") { app.menu = menu.skips(app.explorer) }
   if ui.is_pressed(:char('t'), help: "team") {
     app.menu = menu.teams(app.tournament, app.explorer.team)
   }
@@ -26,6 +25,8 @@ pub fn shortcuts(edit app: App) {
   if ui.is_pressed(:char('l'), help: "late points") {
     app.menu = menu.starting_points(app.explorer)
   }
+
+  if ui.is_pressed(:char('n'), help: "skip") { app.menu = menu.skips(app.explorer) }
 }
 
 pub fn show(edit app: App) {

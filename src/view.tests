@@ -323,6 +323,11 @@ test "the step's screen lists all of its keys" {
     .contains(each("n skip", "r rallies", "p by player", "s score", "l late points", "q quit"))
 }
 
+test "no key is parted from its help at the end of a line" {
+  expect screen_after([], width: each(60, 80))
+    .contains(each("t team", "o opponent", "n skip", "q quit"))
+}
+
 test "whatever is pressed, the rows add up and the screen can be drawn" (
   choices: List<u8>,
   columns: u8,
