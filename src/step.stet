@@ -85,8 +85,9 @@ fn choice_of(shot: Shot, split: Split, skip: Skip?) -> Choice {
 fn find_stop(play: Play, from: Size, skip: Skip?) -> Size? {
   claim result == first_stop(play, from, skip)
 
+  if from >= play.shots.size { return none }
+  wanted = skip else return from
   for at in from..play.shots.size {
-    wanted = skip else return at
     shot = play.shots[at]
     if shot.side == wanted.side and shot.kind.phase == wanted.phase { return at }
   }
