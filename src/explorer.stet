@@ -61,6 +61,11 @@ fn rows_for(plays: Plays, query: Query) -> List<Row> {
     }
   }
 
+  // No row goes by a touch from before the top row's, or by a rally's second such touch.
+  claim every row in result[1..] {
+    every play in row.plays { row.comes_next(result[0], play.value, query.skip) }
+  }
+
   claim rows.have_own_ranks(result, query.minimum)
 
   // The coach is never steered by a choice that he has hardly seen.
@@ -69,7 +74,14 @@ fn rows_for(plays: Plays, query: Query) -> List<Row> {
   }
 
   here = Step.at(query.filter.apply(plays), query.path, query.split, query.skip)
-  rows.of_step(here, query.path, query.skip, query.minimum, query.order)
+  shown = rows.of_step(here, query.path, query.skip, query.minimum, query.order)
+  prove every row in shown[1..] {
+    every play in row.plays { row.comes_next(shown[0], play.value, query.skip) }
+  } by {
+    rows.covered_comes_next(row, shown[0], play.value, query.path, query.skip)
+  }
+
+  shown
 }
 
 pub type Explorer {

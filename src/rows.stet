@@ -47,6 +47,21 @@ pub spec fn Row.position_in(self, play: Play) -> Int {
   max((step.depth_after(play, @path) else 0) - 1, 0)
 }
 
+// A branch's touch is the first that the skip stops at after the top row's, or the very next if
+// there's no skip. A rally that ended has no such touch, and its row is about the top row's.
+pub spec fn Row.comes_next(self, top: Row, play: Play, skip: Skip?) -> Bool {
+  from = if top.path.size == 0 { 0 } else { top.position_in(play) + 1 }
+  own = @position_in(play)
+  if @subject is :branch(_) {
+    from <= own
+      and step.stops_at(play, own, skip)
+      and every at in from..own { not step.stops_at(play, at, skip) }
+  } else {
+    own == top.position_in(play)
+      and every at in from..play.shots.size { not step.stops_at(play, at, skip) }
+  }
+}
+
 pub spec fn Row.shows_the_same_as(self, other: Row) -> Bool {
   identical(@plays, other.plays) and @tally == other.tally and @path == other.path
 }
@@ -119,6 +134,10 @@ pub fn of_step(
   }
 
   claim every row in result { row.has_own_tally(path) and row.points_at_own_touch(path) }
+  claim every row in result[1..] {
+    row.subject is :ended or row.subject is :branch(choice) and choice.skip == skip
+  }
+
   claim have_own_ranks(result, minimum)
 
   // Before any touch is opened, the step is about the serves, and its wins are ours.
@@ -130,11 +149,46 @@ pub fn of_step(
     rows.push(Row { subject: :ended, plays: here.ended, path, tally: tally_of(here.ended, side) })
   }
 
-  rows + branch_rows(here.branches, path, minimum, order)
+  prove every row in rows {
+    identical(row.plays, here.plays.filter(play => row.subject.covers(play.value, path, skip)))
+  }
+
+  branches = branch_rows(here.branches, path, minimum, order)
+  prove every row in branches {
+    identical(row.plays, here.plays.filter(play => row.subject.covers(play.value, path, skip)))
+  } by {
+    branch_row_has_its_rallies(here, path, skip, row)
+  }
+
+  rows + branches
 }
 
 spec fn Row.is_for(self, branch: Branch) -> Bool {
   @subject == :branch(branch.choice) and identical(@plays, branch.plays) and @has_own_tally([])
+}
+
+proof fn branch_row_has_its_rallies(here: Step, path: [Choice], skip: Skip?, row: Row) {
+  require here.is_split_at(path, skip), any branch in here.branches { row.is_for(branch) }
+  claim identical(row.plays, here.plays.filter(play => row.subject.covers(play.value, path, skip)))
+
+  if row.subject is :branch(choice) {
+    filter_same(
+      here.plays,
+      play => row.subject.covers(play.value, path, skip),
+      play => step.goes_on_by(play.value, path, choice),
+    )
+  }
+}
+
+pub proof fn covered_comes_next(row: Row, top: Row, play: Play, path: [Choice], skip: Skip?) {
+  require top.path == path, row.points_at_own_touch(path)
+  require row.subject is :ended or row.subject is :branch(choice) and choice.skip == skip
+  require step.begins_with(play, path), row.subject.covers(play, path, skip)
+  claim row.comes_next(top, play, skip)
+
+  prove if path.size > 0 { step.depth_after(play, path) is some(depth) and depth >= 1 }
+
+  if row.subject is :branch(choice) { prove row.path[..row.path.size - 1] == path }
 }
 
 fn tally_of(plays: Plays, side: Side) -> Tally {
