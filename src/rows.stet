@@ -185,10 +185,6 @@ pub proof fn covered_comes_next(row: Row, top: Row, play: Play, path: [Choice], 
   require row.subject is :ended or row.subject is :branch(choice) and choice.skip == skip
   require step.begins_with(play, path), row.subject.covers(play, path, skip)
   claim row.comes_next(top, play, skip)
-
-  prove if path.size > 0 { step.depth_after(play, path) is some(depth) and depth >= 1 }
-
-  if row.subject is :branch(choice) { prove row.path[..row.path.size - 1] == path }
 }
 
 fn tally_of(plays: Plays, side: Side) -> Tally {
