@@ -1,13 +1,13 @@
 # Notes
 
 ## Open questions
-None.
+- Should a zone with fewer balls than the minimum have a rate? The ticket for `w` gives one to "each zone that a ball landed in", but it also calls aiming a choice, and its two example lines pass over a zone that's 3 of 3. So rule 4 is kept: such a zone shows its counts, and is never best or worst. With a minimum of 1, every zone has a rate.
 
 ## Rules that must always hold
 1. The rallies at any step are those that ended there plus those in its branches. None is lost or counted twice, and the same goes for either team's points. The Won column needn't add up, since each row shows the points of the team that made its touch, and the rest of its rallies are the other team's.
 2. When I open a choice, I get exactly the rallies that were counted for it.
 3. Zones are shown from my team's side, whichever end it played from.
-4. A choice that's seen too rarely shows its counts, is never called best or worst, and doesn't change the rank of any other.
+4. A choice that's seen too rarely shows its counts, is never called best or worst, and doesn't change the rank of any other. A zone to aim at is a choice too.
 5. A filter keeps all of my team's rallies that fit it and no others, with the score read from my team's side.
 6. A line of shorthand that can't be right is reported with its file and line. It's never skipped or guessed at.
 7. A missed serve, which is one that's written `net` or `out`, is never counted as won by its team, and nothing ever follows it.
@@ -16,6 +16,8 @@ None.
 10. However I skip, each of a step's rallies is in exactly one row under it, even if it has that touch many times.
 11. Opening a branch after any skips gives exactly the rallies that were counted for it.
 12. A row's counts, its court and what comes next are all about the same touch of each rally.
+13. A zone's wins are from just the selected row's rallies whose own touch landed there, and are the same team's as the row's Won.
+14. Pressing `w` twice leaves everything as it was.
 
 ## Other rules
 - The program trusts the `near` lines, and doesn't know when teams change ends. A serve into the server's own half is a mistake in the file, since it's how a forgotten change of ends shows.
@@ -39,6 +41,8 @@ None.
 - Under 80 columns, the table of branches takes the court's room, and a line says that the court needs 80 columns. A rally that's opened touch by touch keeps its court.
 - An original rally's touches and court are shown from the chosen team's side. The scout's line is quoted under them, unchanged and labeled.
 - The court's shades are relative to its busiest zone inside the lines.
+- `w` works on any table of branches, skipped or not, and does nothing in a menu, a list of rallies or an opened rally. Wins by zone start off, and nothing else switches them, not even picking another team.
+- Zones are compared by exact shares. Of equal ones, the best or worst is the one where more balls landed, and then the first on the drawn court, read row by row. There's neither if the zones that reach the minimum all have the same share, or there are fewer than two.
 - A filter keeps the open touches and all skips, even if no rally is left. Picking another team clears those and the opponent.
 - A filter's menu shows how many rallies the open step would have under each item. The team menu shows all of each team's rallies, whatever the filter.
 - In the top line and a rally's title, a team goes by its code if its name would push out a filter, the score or the winner. Long text in a table ends in "…", and so does a scout's line that needs over five rows. In the team and opponent menus, a name that's cut short has its code after the "…".
