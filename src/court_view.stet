@@ -2,6 +2,7 @@
 import extra/term_ui as ui
 import extra/tui { Frame, Style }
 import ./court { Depth, Lane, Side, Zone }
+import ./ranking { Tally }
 
 const cell_width = 7
 const inner_width = 3 * cell_width
@@ -15,34 +16,40 @@ const our_rows: [Depth; 3] = [:front, :middle, :back]
 // The shades are characters, so that they show without color too.
 const shades: [Str; 5] = [" ", "░", "▒", "▓", "█"]
 
-pub fn show(title: Str, counts: Map<Zone, Size>) {
-  ui.canvas(width: :fixed(inner_width + 2), (edit frame) => draw(edit frame, title, counts))
+pub fn show(title: Str, landings: Map<Zone, Tally>) {
+  ui.canvas(width: :fixed(inner_width + 2), (edit frame) => draw(edit frame, title, landings))
 }
 
-fn draw(edit frame: Frame, title: Str, counts: Map<Zone, Size>) {
+fn draw(edit frame: Frame, title: Str, landings: Map<Zone, Tally>) {
   cell_height = if frame.rows >= rows_around_cells + 12 { 2 } else { 1 }
   net_row = 2 + 3 * cell_height
   bottom_row = net_row + 1 + 3 * cell_height
 
   frame.put(0, 0, centered(title, inner_width + 2, " "), Style { bold: true })
   frame.put(0, 1, "┌{centered(" their end ", inner_width, "─")}┐", Style {})
-  draw_half(edit frame, 2, cell_height, :theirs, counts)
+  draw_half(edit frame, 2, cell_height, :theirs, landings)
   frame.put(0, net_row, "╞{"═".repeat(inner_width)}╡", Style {})
-  draw_half(edit frame, net_row + 1, cell_height, :ours, counts)
+  draw_half(edit frame, net_row + 1, cell_height, :ours, landings)
   frame.put(0, bottom_row, "└{centered(" our end ", inner_width, "─")}┘", Style {})
 
-  misses = "net {counts.get(:net) else 0}   out {counts.get(:out) else 0}"
+  misses = "net {landings.get(:net)?.seen else 0}   out {landings.get(:out)?.seen else 0}"
   frame.put(0, bottom_row + 1, centered(misses, inner_width + 2, " "), Style {})
 }
 
-fn draw_half(edit frame: Frame, top: Int, cell_height: Int, half: Side, counts: Map<Zone, Size>) {
-  most = busiest(counts)
+fn draw_half(
+  edit frame: Frame,
+  top: Int,
+  cell_height: Int,
+  half: Side,
+  landings: Map<Zone, Tally>,
+) {
+  most = busiest(landings)
   for depth_at, depth in if half is :ours { our_rows } else { their_rows } {
     for line in 0..cell_height {
       row = top + depth_at * cell_height + line
       frame.put(0, row, "│{" ".repeat(inner_width)}│", Style {})
       for lane_at, lane in Lane.all {
-        count = counts.get(:inside(half, depth, lane)) else 0
+        count = landings.get(:inside(half, depth, lane))?.seen else 0
         left = 1 + lane_at * cell_width
         frame.put(left, row, shade(count, most).repeat(cell_width), Style { color: :yellow })
         if line == 0 { draw_count(edit frame, left, row, count) }
@@ -58,8 +65,9 @@ fn draw_count(edit frame: Frame, left: Int, row: Int, count: Size) {
 }
 
 // The most balls that landed in any one zone inside the lines.
-fn busiest(counts: Map<Zone, Size>) -> Size {
-  counts.filter_map((zone, count) => if zone is :inside(..) { count } else { none }).max() else 0
+fn busiest(landings: Map<Zone, Tally>) -> Size {
+  landings.filter_map((zone, tally) => if zone is :inside(..) { tally.seen } else { none }).max()
+    else 0
 }
 
 // This rounds up, so a zone is only blank if nothing landed there.

@@ -1,6 +1,7 @@
 fn drawn(counts: Map<Zone, Size>, rows: Int) -> List<Text> {
   var frame = Frame.new((23, rows))
-  draw(edit frame, "Our tap", counts)
+  landings = counts.map((zone, seen) => (zone, Tally { side: :ours, seen, won: seen / 2 }))
+  draw(edit frame, "Our tap", Map.of_pairs(landings))
   frame.text().lines().map(line => "{line.trim_end()}")
 }
 

@@ -92,3 +92,14 @@ test "a branch opens on what came straight after, and going back undoes one move
   explorer.go_back()
   expect explorer.query == Query {} and explorer.selected == 0
 }
+
+fn zone_wins(row: Row) -> List<Text> {
+  row.landings().map((zone, tally) => "{zone.title()} {tally.won}/{tally.seen}")
+}
+
+test "a zone has the wins of the row's team, in the rallies where the row's touch landed there" {
+  serves = thailand(Query { path: [our_serve] })
+  expect zone_wins(serves.rows[0]) == ["their back left 2/4", "the net 0/1"]
+  expect zone_wins(serves.rows[2]) == ["their front center 1/1", "out 0/1"]
+  expect zone_wins(at_our_attacks().rows[2]) == ["their middle left 1/2", "their back right 1/1"]
+}

@@ -6,6 +6,7 @@ import ./app { App, Screen }
 import ./court_view
 import ./keys { is_back_pressed, is_open_pressed }
 import ./play { Play, Shot }
+import ./ranking { Tally }
 import ./step_view
 
 const rally_columns = [
@@ -79,7 +80,8 @@ pub fn replay(app: App, rally: Size, was_selected: Size) -> Screen {
     })
 
     shot = play.shots[selected]
-    court_view.show(shot_title(shot), Map.of_pairs([(shot.zone, Size(1))]))
+    tally = Tally { side: shot.side, seen: 1, won: Int(play.winner == shot.side) }
+    court_view.show(shot_title(shot), Map.of_pairs([(shot.zone, tally)]))
   })
 
   source = play.source

@@ -87,19 +87,29 @@ pub fn Row.touch_at(self, play: Play) -> Size {
   max(depth - 1, 0)
 }
 
-// How many of the row's touches landed in each zone.
-pub fn Row.landings(self) -> Map<Zone, Size> {
+// How many of the row's touches landed in each zone, and how many of those points were won.
+pub fn Row.landings(self) -> Map<Zone, Tally> {
   claim every zone: Zone {
-    (result.get(zone) else 0)
+    (result.get(zone)?.seen else 0)
       == @plays.count(play => play.shots.get(@position_in(play.value))?.zone == zone)
   }
 
-  var counts = Map<Zone, Size>()
-  for play in @plays {
-    counts.get_or_insert(play.shots[@touch_at(play.value)].zone, 0) += 1
+  // A zone's wins are from those same rallies, and are the same team's as the row's.
+  claim every zone: Zone {
+    (result.get(zone)?.won else 0) == @plays.count(
+      play => play.shots.get(@position_in(play.value))?.zone == zone and play.winner == @tally.side
+    )
   }
 
-  counts
+  var tallies = Map<Zone, Tally>()
+  for play in @plays {
+    zone = play.shots[@touch_at(play.value)].zone
+    edit tally = tallies.get_or_insert(zone, Tally { side: @tally.side, seen: 0, won: 0 })
+    tally.seen += 1
+    if play.winner == @tally.side { tally.won += 1 }
+  }
+
+  tallies
 }
 
 pub table Order | title: Str {
