@@ -14,10 +14,12 @@ pub data App {
   explorer: Explorer,
   screen: Screen = :branches,
   menu: Menu? = none,
+  shows_zone_wins: Bool = false,
 }
 
 pub fn App.new(take tournament: Tournament, team: Str, query: Query = Query {}) -> App {
   claim result.explorer.team == team and result.explorer.query == query
+  claim not result.shows_zone_wins
   claim identical(result.tournament, tournament)
   claim identical(result.explorer.plays, play.plays_of(tournament.rallies, team))
 
@@ -50,8 +52,16 @@ pub fn App.open_selected(edit self) {
 
 pub fn App.list_rallies(edit self) { @screen = :rallies(0) }
 
+pub fn App.toggle_zone_wins(edit self) {
+  // So doing it twice leaves everything as it was.
+  claim identical(self, App { ..old self, shows_zone_wins: not old @shows_zone_wins })
+
+  @shows_zone_wins = not @shows_zone_wins
+}
+
 pub fn App.pick(edit self, action: Action) {
   claim identical(@tournament, old @tournament)
+  claim @shows_zone_wins == old @shows_zone_wins
 
   // A filter changes nothing else about the table.
   claim if action is :apply(filter) {

@@ -2,7 +2,7 @@
 import extra/term_ui as ui
 import extra/tui { Frame, Style }
 import ./court { Depth, Lane, Side, Zone }
-import ./ranking { Tally }
+import ./ranking { Minimum, Tally }
 
 const cell_width = 7
 const inner_width = 3 * cell_width
@@ -16,20 +16,26 @@ const our_rows: [Depth; 3] = [:front, :middle, :back]
 // The shades are characters, so that they show without color too.
 const shades: [Str; 5] = [" ", "░", "▒", "▓", "█"]
 
-pub fn show(title: Str, landings: Map<Zone, Tally>) {
-  ui.canvas(width: :fixed(inner_width + 2), (edit frame) => draw(edit frame, title, landings))
+// What's written in the zones. Their shades go by the number of balls either way.
+pub type Figures = balls | wins(Minimum)
+
+pub fn show(title: Str, landings: Map<Zone, Tally>, figures: Figures) {
+  ui.canvas(
+    width: :fixed(inner_width + 2),
+    (edit frame) => draw(edit frame, title, landings, figures),
+  )
 }
 
-fn draw(edit frame: Frame, title: Str, landings: Map<Zone, Tally>) {
+fn draw(edit frame: Frame, title: Str, landings: Map<Zone, Tally>, figures: Figures) {
   cell_height = if frame.rows >= rows_around_cells + 12 { 2 } else { 1 }
   net_row = 2 + 3 * cell_height
   bottom_row = net_row + 1 + 3 * cell_height
 
   frame.put(0, 0, centered(title, inner_width + 2, " "), Style { bold: true })
   frame.put(0, 1, "┌{centered(" their end ", inner_width, "─")}┐", Style {})
-  draw_half(edit frame, 2, cell_height, :theirs, landings)
+  draw_half(edit frame, 2, cell_height, :theirs, landings, figures)
   frame.put(0, net_row, "╞{"═".repeat(inner_width)}╡", Style {})
-  draw_half(edit frame, net_row + 1, cell_height, :ours, landings)
+  draw_half(edit frame, net_row + 1, cell_height, :ours, landings, figures)
   frame.put(0, bottom_row, "└{centered(" our end ", inner_width, "─")}┘", Style {})
 
   misses = "net {landings.get(:net)?.seen else 0}   out {landings.get(:out)?.seen else 0}"
@@ -42,6 +48,7 @@ fn draw_half(
   cell_height: Int,
   half: Side,
   landings: Map<Zone, Tally>,
+  figures: Figures,
 ) {
   most = busiest(landings)
   for depth_at, depth in if half is :ours { our_rows } else { their_rows } {
@@ -49,19 +56,28 @@ fn draw_half(
       row = top + depth_at * cell_height + line
       frame.put(0, row, "│{" ".repeat(inner_width)}│", Style {})
       for lane_at, lane in Lane.all {
-        count = landings.get(:inside(half, depth, lane))?.seen else 0
+        tally = landings.get(:inside(half, depth, lane))
+        count = tally?.seen else 0
         left = 1 + lane_at * cell_width
         frame.put(left, row, shade(count, most).repeat(cell_width), Style { color: :yellow })
-        if line == 0 { draw_count(edit frame, left, row, count) }
+        if cell_lines(tally, figures, cell_height).get(line) is some(text) {
+          style = Style { bold: count > 0, dim: count == 0 }
+          frame.put(left + (cell_width - text.char_count()) / 2, row, text, style)
+        }
       }
     }
   }
 }
 
-fn draw_count(edit frame: Frame, left: Int, row: Int, count: Size) {
-  text: Text = if count == 0 { "·" } else { "{count}" }
-  style = Style { bold: count > 0, dim: count == 0 }
-  frame.put(left + (cell_width - text.char_count()) / 2, row, text, style)
+fn cell_lines(landed: Tally?, figures: Figures, cell_height: Int) -> List<Text> {
+  tally = landed else return ["·"]
+  :wins(minimum) = figures else return ["{tally.seen}"]
+  if tally.percent(minimum) is some(percent) { return ["{percent}%"] }
+
+  // Like any rare choice, the zone only has its counts. They mustn't run into the next zone's.
+  counts = "{tally.won}/{tally.seen}"
+  if counts.size < cell_width { return [counts] }
+  if cell_height > 1 { ["{tally.won}/", "{tally.seen}"] } else { ["{tally.seen}"] }
 }
 
 // The most balls that landed in any one zone inside the lines.

@@ -1,7 +1,8 @@
-fn drawn(counts: Map<Zone, Size>, rows: Int) -> List<Text> {
+// Half of each zone's points were won, rounding down.
+fn drawn(counts: Map<Zone, Size>, rows: Int, figures: Figures = :balls) -> List<Text> {
   var frame = Frame.new((23, rows))
   landings = counts.map((zone, seen) => (zone, Tally { side: :ours, seen, won: seen / 2 }))
-  draw(edit frame, "Our tap", Map.of_pairs(landings))
+  draw(edit frame, "Our tap", Map.of_pairs(landings), figures)
   frame.text().lines().map(line => "{line.trim_end()}")
 }
 
@@ -31,4 +32,19 @@ test "our half is at the bottom, and the busiest zone inside the lines is the da
 
 test "the whole court shows, whether or not there's room for tall zones" {
   expect drawn(Map(), each(11..25)).has("     net 0   out 0")
+}
+
+fn their_back_row(counts: [Size; 3]) -> Map<Zone, Size> {
+  Map.of(Lane.all, lane => (Zone.inside(:theirs, :back, lane), counts[Int(lane)]))
+}
+
+test "a zone has a rate from the minimum on, and its counts below that" {
+  expect drawn(their_back_row([21, 10, 9]), 11, :wins(10))[2] == "│██48%██▒▒50%▒▒▒▒4/9▒▒│"
+}
+
+test "long counts take two lines, and a low zone has just its balls" {
+  counts = their_back_row([400, 200, 198])
+  expect drawn(counts, 17, :wins(500))[2..4]
+    == ["│█200/██▒100/▒▒99/198▒│", "│██400██▒▒200▒▒▒▒▒▒▒▒▒│"]
+  expect drawn(counts, 11, :wins(500))[2] == "│██400██▒▒200▒▒99/198▒│"
 }

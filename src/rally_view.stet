@@ -81,7 +81,7 @@ pub fn replay(app: App, rally: Size, was_selected: Size) -> Screen {
 
     shot = play.shots[selected]
     tally = Tally { side: shot.side, seen: 1, won: Int(play.winner == shot.side) }
-    court_view.show(shot_title(shot), Map.of_pairs([(shot.zone, tally)]))
+    court_view.show(shot_title(shot), Map.of_pairs([(shot.zone, tally)]), :balls)
   })
 
   source = play.source

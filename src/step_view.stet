@@ -2,7 +2,7 @@
 import extra/term_ui as ui
 import extra/tui { Style }
 import ./app { App }
-import ./court_view
+import ./court_view { Figures }
 import ./explorer { Explorer, Query }
 import ./keys { is_back_pressed, is_open_pressed }
 import ./ranking { Rank, Tally }
@@ -20,7 +20,9 @@ const columns = [
 const width_for_court = 80
 
 pub fn show(edit app: App) {
-  ui.with_size((width, _) => table_and_court(edit app.explorer, width >= width_for_court))
+  ui.with_size(
+    (width, _) => table_and_court(edit app.explorer, app.shows_zone_wins, width >= width_for_court)
+  )
 
   if is_open_pressed() { app.open_selected() }
   if is_back_pressed() { app.explorer.go_back() }
@@ -31,7 +33,12 @@ pub fn show(edit app: App) {
   if ui.is_pressed(:char('-')) { app.explorer.change_minimum(-1) }
 }
 
-fn table_and_court(edit explorer: Explorer, has_court: Bool) {
+// This is listed after the menus' keys, so that the key help breaks between keys.
+pub fn zone_wins_shortcut(edit app: App) {
+  if ui.is_pressed(:char('w'), help: "wins") { app.toggle_zone_wins() }
+}
+
+fn table_and_court(edit explorer: Explorer, shows_zone_wins: Bool, has_court: Bool) {
   heading = explorer.query.skip?.title() else "What came next"
   title = "{heading}, {explorer.query.order.title}"
   minimum = explorer.query.minimum.with_noun("rally", "rallies")
@@ -48,7 +55,8 @@ fn table_and_court(edit explorer: Explorer, has_court: Bool) {
 
     if has_court {
       row = explorer.selected_row()
-      court_view.show(court_title(row, explorer.query), row.landings())
+      figures: Figures = if shows_zone_wins { :wins(explorer.query.minimum) } else { :balls }
+      court_view.show(court_title(row, explorer.query), row.landings(), figures)
     }
   })
 }

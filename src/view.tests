@@ -325,7 +325,7 @@ test "the step's screen lists all of its keys" {
 
 test "no key is parted from its help at the end of a line" {
   expect screen_after([], width: each(60, 80))
-    .contains(each("t team", "o opponent", "n skip", "q quit"))
+    .contains(each("t team", "o opponent", "n skip", "w wins", "q quit"))
 }
 
 test "whatever is pressed, the rows add up and the screen can be drawn" (
@@ -521,4 +521,54 @@ test "skipping to our next attack ranks the sample's attacks" {
   ]
   expect screen_after([skip_to(2), row_at(2)], fixtures.sample)
     .contains("Won is ours here: we won 41, they won 18.")
+}
+
+const zone_wins = rank_all + "w"
+
+fn sample_screen(keys: [Str]) -> Text { screen_after(keys, fixtures.sample) }
+
+// What's written in each of the court's six rows, from their back row.
+fn zones_after(keys: [Str]) -> List<Text> {
+  var screen = sample_screen(keys)
+  for shade in ["░", "▒", "▓", "█"] { screen = screen.replace(shade, " ") }
+  screen.lines()
+    .filter_map(line => line.split_text("│").get(3).map(row => row.words().list().join(" ")))
+    .filter(row => not row.is_empty())
+}
+
+const empty_half: List<Text> = ["· · ·", "· · ·", "· · ·"]
+
+test "w shows how often each zone won, over the same shades, and w again shows the balls" {
+  serve = zone_wins + down
+  expect zones_after([serve]) == ["66% 78% 50%", "50% 100% 40%", "· · ·"] + empty_half
+  expect sample_screen([serve]).contains(each("│██66%██▒▒78%▒▒▒▒50%▒▒│", "net 8 out 2"))
+  expect table_after([serve], fixtures.sample) == table_after([rank_all], fixtures.sample)
+
+  expect zones_after([serve, "w"]) == ["29 9 12", "8 3 5", "· · ·"] + empty_half
+  expect ui.highlighted_text(frame_after([serve, "w"], fixtures.sample))
+    .contains("Our instep serve")
+}
+
+test "a zone's wins are the same team's as the row's Won" {
+  expect zones_after([zone_wins, row_at(5)])[5] == "75% 88% 79%"
+  expect zones_after([zone_wins, row_at(4)])[1] == "100% · ·"
+
+  both_serves = zones_after([zone_wins])
+  expect both_serves[0].starts_with("63% ") and both_serves[5].ends_with(" 29%")
+}
+
+test "a zone under the minimum shows its counts, with no rate" {
+  expect zones_after(["w", down])[..2] == ["66% 7/9 50%", "4/8 3/3 2/5"]
+  expect zones_after(["w", down, "-"])[..2] == ["66% 78% 50%", "4/8 3/3 2/5"]
+}
+
+test "an opened rally is the same with wins by zone" {
+  (rally, width) = (down + "r" + enter, each(60, 80))
+  expect frame_after([zone_wins, rally], fixtures.sample, width).runs()
+    == frame_after([rank_all, rally], fixtures.sample, width).runs()
+}
+
+test "w does nothing in a menu, a list of rallies or an opened rally" {
+  keys = each("tw{left}", "rw{left}", "r{enter}w{left}{left}")
+  expect sample_screen([keys]) == sample_screen([])
 }
