@@ -54,6 +54,16 @@ pub fn Zone.title(self) -> Text {
   }
 }
 
+// The zone's position as the drawn court is read, row by row from its top left.
+pub fn Zone.place(self) -> Int {
+  match self {
+    :inside(:theirs, depth, lane) => 3 * (2 - Int(depth)) + Int(lane)
+    :inside(:ours, depth, lane) => 3 * (3 + Int(depth)) + Int(lane)
+    :net => 18
+    :out => 19
+  }
+}
+
 table depth_of(row: Row) -> Depth {
   3 or 4 => :front
   2 or 5 => :middle

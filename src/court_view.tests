@@ -48,3 +48,9 @@ test "long counts take two lines, and a low zone has just its balls" {
     == ["│█200/██▒100/▒▒99/198▒│", "│██400██▒▒200▒▒▒▒▒▒▒▒▒│"]
   expect drawn(counts, 11, :wins(500))[2] == "│██400██▒▒200▒▒99/198▒│"
 }
+
+test "each zone is drawn at its place in the reading order" {
+  zone = Zone.inside(each(Side.all), each(Depth.all), each(Lane.all))
+  court = drawn(Map.of_pairs([(zone, Size(1))]), 11).join("")
+  expect court.char_list().filter(c => c is '1' | '·').find('1') == zone.place()
+}

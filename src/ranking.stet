@@ -24,7 +24,7 @@ pub fn Tally.percent(self, minimum: Minimum) -> Int? {
 }
 
 // This compares exact shares, so two that round to the same percent may still differ.
-fn Tally.beats(self, other: Tally) -> Bool { i128(@won) * other.seen > i128(other.won) * @seen }
+pub fn Tally.beats(self, other: Tally) -> Bool { i128(@won) * other.seen > i128(other.won) * @seen }
 
 // Equal shares have the same place. A choice is `unrivaled` if nothing did better or worse.
 pub type Rank = too_rare | unrivaled | best | middle(place: Size) | worst(place: Size)
