@@ -9,12 +9,17 @@ import ./tournament { Tournament }
 // The last two show the rallies of the explorer's selected row.
 pub type Screen = branches | rallies(selected: Size) | replay(rally: Size, touch: Size)
 
+// How far a table was scrolled while one of its rows was selected.
+pub data Scroll { query: Query, selected: Size, first_shown: Size }
+
 pub data App {
   tournament: Tournament,
   explorer: Explorer,
   screen: Screen = :branches,
   menu: Menu? = none,
   shows_zone_wins: Bool = false,
+  // Where the table was when wins by zone were last switched on or off.
+  scroll_before_switch: Scroll? = none,
 }
 
 pub fn App.new(take tournament: Tournament, team: Str, query: Query = Query {}) -> App {

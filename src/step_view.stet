@@ -1,7 +1,9 @@
 // The screen for one step: a table of what came next, and its keys.
 import extra/term_ui as ui
 import extra/tui { Style }
-import ./app { App }
+import ./aim { Advice, Aim }
+import ./app { App, Scroll }
+import ./court { Zone }
 import ./court_view { Figures }
 import ./explorer { Explorer, Query }
 import ./keys { is_back_pressed, is_open_pressed }
@@ -35,7 +37,19 @@ pub fn show(edit app: App) {
 
 // This is listed after the menus' keys, so that the key help breaks between keys.
 pub fn zone_wins_shortcut(edit app: App) {
-  if ui.is_pressed(:char('w'), help: "wins") { app.toggle_zone_wins() }
+  if not ui.is_pressed(:char('w'), help: "wins") { return }
+  app.toggle_zone_wins()
+
+  // The table may scroll as the lines under it come or go, so a second press scrolls it back.
+  (first_shown, _) = ui.visible_items("rows")
+  now = Scroll { query: app.explorer.query, selected: app.explorer.selected, first_shown }
+  if app.scroll_before_switch is some(was)
+      and was.query == now.query
+      and was.selected == now.selected {
+    ui.scroll_to("rows", was.first_shown)
+  }
+
+  app.scroll_before_switch = now
 }
 
 fn table_and_court(edit explorer: Explorer, shows_zone_wins: Bool, has_court: Bool) {
@@ -43,10 +57,19 @@ fn table_and_court(edit explorer: Explorer, shows_zone_wins: Bool, has_court: Bo
   title = "{heading}, {explorer.query.order.title}"
   minimum = explorer.query.minimum.with_noun("rally", "rallies")
   muted = ui.theme().muted
+  var landings = Map<Zone, Tally>()
   ui.row(height: :fill, gap: 1, () => {
     ui.panel(title, width: :fill, height: :fill, () => {
       branch_table(edit explorer)
-      ui.label(whose_wins(explorer.selected_row().tally), style: muted)
+      row = explorer.selected_row()
+
+      // This goes through all of the row's rallies, so it's done at most once.
+      if has_court or shows_zone_wins { landings = row.landings() }
+      if shows_zone_wins {
+        advice_lines(aim.advice(row, landings, explorer.query.minimum))
+      }
+
+      ui.label(whose_wins(row.tally), style: muted)
       ui.label("Too few: under {minimum}. + and - change that.", style: muted)
       if not has_court {
         ui.label("The court needs {width_for_court} columns.", style: muted)
@@ -54,11 +77,25 @@ fn table_and_court(edit explorer: Explorer, shows_zone_wins: Bool, has_court: Bo
     })
 
     if has_court {
-      row = explorer.selected_row()
       figures: Figures = if shows_zone_wins { :wins(explorer.query.minimum) } else { :balls }
-      court_view.show(court_title(row, explorer.query), row.landings(), figures)
+      court_view.show(court_title(explorer.selected_row(), explorer.query), landings, figures)
     }
   })
+}
+
+// These always take two rows, so that the table keeps its height as the selection moves.
+fn advice_lines(advice: Advice?) {
+  if advice is some(named) {
+    ui.label("Best zone: {aim_text(named.best)}.")
+    ui.label("Worst zone: {aim_text(named.worst)}.")
+  } else {
+    ui.label("")
+    ui.label("No best or worst zone.")
+  }
+}
+
+fn aim_text(named: Aim) -> Text {
+  "{named.zone.title()}, {named.tally.won} of {named.tally.seen}"
 }
 
 fn branch_table(edit explorer: Explorer) {

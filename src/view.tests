@@ -1,6 +1,7 @@
 // A Session runs the view with no terminal.
 import ./fixtures
 
+const up = "\x1b[A"
 const down = "\x1b[B"
 const left = "\x1b[D"
 const home = "\x1b[H"
@@ -571,4 +572,129 @@ test "an opened rally is the same with wins by zone" {
 test "w does nothing in a menu, a list of rallies or an opened rally" {
   keys = each("tw{left}", "rw{left}", "r{enter}w{left}{left}")
   expect sample_screen([keys]) == sample_screen([])
+}
+
+// The lines in the panel that are about the best and the worst zone.
+fn advice_after(keys: [Str], width: Size = 80) -> List<Text> {
+  screen_after(keys, fixtures.sample, width)
+    .split_text("│")
+    .map(cell => "{cell.trim()}")
+    .filter(cell => cell.contains(" zone"))
+}
+
+const no_advice: List<Text> = ["No best or worst zone."]
+
+test "two lines name the best and the worst zone, with a court or without, until w again" {
+  width = each(60, 80)
+  expect advice_after([zone_wins, down], width)
+    == ["Best zone: their middle center, 3 of 3.", "Worst zone: their middle right, 2 of 5."]
+  expect screen_after([zone_wins, down], fixtures.sample, width).contains("their end")
+    == (width == 80)
+  expect advice_after([zone_wins, down, "w"], width).is_empty()
+}
+
+test "their best zone is the one where they won most" {
+  expect advice_after([zone_wins, row_at(5)])
+    == ["Best zone: our back center, 7 of 8.", "Worst zone: our middle center, 0 of 3."]
+}
+
+test "a tie goes to the zone with more balls, and then to the first on the court" {
+  expect advice_after([zone_wins, row_at(2)])
+    == ["Best zone: their back right, 1 of 1.", "Worst zone: their middle right, 0 of 3."]
+}
+
+// This is README.md's picture of wins by zone.
+test "a zone under the minimum is never named, even if it always won" {
+  expect advice_after(["w", down])
+    == ["Best zone: their back left, 19 of 29.", "Worst zone: their back right, 6 of 12."]
+}
+
+test "a row with one zone has no best or worst, and nor has one that isn't a choice" {
+  keys = each(
+    row_at(4),
+    "",
+    skip_to(2),
+    open_row(1) + down,
+    skip_to(2) + down,
+    open_row(1) + skip_to(2) + down,
+  )
+  expect advice_after([zone_wins, keys]) == no_advice
+}
+
+test "after a skip, zones that all lost have no best or worst" {
+  free_ball = zone_wins + skip_to(2) + row_at(5)
+  expect sample_screen([free_ball]).contains("╮ Our free ball\n")
+  expect zones_after([free_ball]).join(" ").words().filter(cell => cell != "·")
+    == ["0%", "0%", "0%", "0%"]
+  expect advice_after([free_ball]) == no_advice
+}
+
+test "the net is never the worst zone, and a branch opens with the same court and lines" {
+  spike = zone_wins + skip_to(2) + row_at(2)
+  expect advice_after([spike, each("", enter)])
+    == ["Best zone: their middle center, 5 of 5.", "Worst zone: their front center, 0 of 2."]
+  expect zones_after([spike, enter]) == zones_after([spike])
+  expect sample_screen([spike, enter]).contains("net 5 out 1")
+}
+
+test "wins by zone follow the filter, and stay on from the other team's side" {
+  against_malaysia = zone_wins + "o" + open_row(1) + row_at(1)
+  expect advice_after([against_malaysia])
+    == ["Best zone: their back center, 4 of 4.", "Worst zone: their middle right, 0 of 2."]
+
+  turned = against_malaysia + "t" + open_row(1) + "o" + open_row(1)
+  serve = table_after([turned], fixtures.sample)
+      .find_where(row => row.starts_with("Their instep serve"))
+    else panic("Thailand served that way")
+  expect advice_after([turned, row_at(serve)])
+    == ["Best zone: our back center, 4 of 4.", "Worst zone: our middle left, 0 of 2."]
+}
+
+test "w twice leaves a long table scrolled as it was, and w once keeps the selection in view" {
+  var app = App.new(fixtures.read(fixtures.sample), "THA")
+  var session = ui.Session.new((each(60, 80), each(16, 24)))
+  session.send_keys(each("p", "pw"))
+  for key in List.filled(30, down) + List.filled(30, up) {
+    session.send_keys(key)
+    before = render(edit session, edit app)
+    session.send_keys("w")
+    expect ui.highlighted_text(render(edit session, edit app)) == ui.highlighted_text(before)
+    session.send_keys("w")
+    expect render(edit session, edit app).runs() == before.runs()
+  }
+}
+
+test "w keeps the selection in view after the wheel has turned or the screen has shrunk" {
+  var app = App.new(fixtures.read(fixtures.sample), "THA"), session = ui.Session.new((80, 24))
+  session.send_keys("p{row_at(12)}w")
+  _ = render(edit session, edit app)
+
+  wheel_down = "\x1b[<65;10;8M"
+  (turns, height) = each((5, 24), (0, 16))
+  session.resize((80, height))
+  session.send_keys(wheel_down.repeat(turns))
+  before = ui.highlighted_text(render(edit session, edit app))
+  expect (app.explorer.selected > 12) == (turns > 0) and before.contains(" serve")
+  session.send_keys("w")
+  expect ui.highlighted_text(render(edit session, edit app)) == before
+}
+
+test "whatever is pressed, only w switches wins by zone, and w twice changes nothing" (
+  choices: List<u8>,
+  columns: u8,
+  rows: u8,
+) {
+  var app = App.new(fixtures.read(fixtures.attacks), "THA")
+  var session = ui.Session.new((Int(columns % 100), Int(rows % 30)))
+  session.send_keys(each(rank_all, zone_wins))
+  _ = render(edit session, edit app)
+  for choice in choices {
+    events = session.active_events()
+    (event, was_on) = (events[choice % events.size], app.shows_zone_wins)
+    session.send_event(event)
+    before = render(edit session, edit app)
+    expect app.shows_zone_wins == was_on or event is :key(:char('w'), :plain)
+    session.send_keys("ww")
+    expect render(edit session, edit app).runs() == before.runs()
+  }
 }
