@@ -22,6 +22,7 @@ type Move =
   | late(u8)
   | split
   | order
+  | zones
   | more
   | fewer
 
@@ -77,6 +78,10 @@ fn keys_for(move: Move, edit coach: Coach, cup: Cup) -> Text {
       coach.best_first = not coach.best_first
       "b"
     }
+    :zones => {
+      coach.by_zone = not coach.by_zone
+      "w"
+    }
     :more => {
       coach.minimum += 1
       "+"
@@ -105,14 +110,20 @@ fn table_on(screen: [Text]) -> List<Text> {
   rows[..(rows.find("") else panic("the table should fit"))]
 }
 
-// The numbers beside the panel, under the court's title.
-fn court_on(screen: [Text]) -> List<Int> {
+// The counts and rates beside the panel, under the court's title.
+fn court_on(screen: [Text]) -> List<Text> {
   var court = screen[3..]
     .filter(line => line.starts_with("│"))
     .map(line => line.split_text("│").list()[2..].join(" "))
     .join(" ")
   for shade in ["░", "▒", "▓", "█"] { court = court.replace(shade, " ") }
-  court.replace("·", "0").words().filter_map(word => word.to_int())
+  court.replace("·", "0").words().filter(word => word[0].is_digit()).map(word => "{word}")
+}
+
+fn zone_lines_on(screen: [Text]) -> List<Text> {
+  screen
+    .filter(line => line.contains(" zone"))
+    .map(line => "{line.split_text("│").list()[1].trim()}")
 }
 
 // The items of the menu that's open, which is 40 columns wide and in the middle.
@@ -123,7 +134,7 @@ fn menu_on(screen: [Text]) -> List<Text> {
   )
 }
 
-// After each move, this checks the table, one row's court and rallies, and the skip menu.
+// After each move, this checks the table, one row's court, zones and rallies, and the skip menu.
 fn explore(seed: u64, moves: [Move]) {
   cup = model.made_up_cup(seed)
   var coach = Coach {}
@@ -139,6 +150,7 @@ fn explore(seed: u64, moves: [Move]) {
     screen = program.press(keys + to_row(at))
     expect table_on(screen) == lines.map(line => line.1)
     expect court_on(screen) == coach.court(lines[at].0)
+    expect zone_lines_on(screen) == coach.zone_lines(lines[at].0)
     expect table_on(program.press("r")) == coach.rally_list(lines[at].0)
     expect menu_on(program.press(left + "n")) == coach.skip_menu(cup)
     _ = program.press(left)
@@ -168,4 +180,11 @@ test "they agree through several skips, and back again" (
   set_time_limit(120s)
   forward: List<Move> = [:skip(first), :open(0), between, :skip(second), :open(0), :open(0)]
   explore(seed, forward + List.filled(5, Move.back))
+}
+
+// These tournaments are small, so few zones are named unless the minimum comes down to 1.
+test "they agree on wins by zone" (seed: u64, moves: Moves) {
+  set_time_limit(120s)
+  start: List<Move> = [:zones, :fewer]
+  explore(seed, start + moves)
 }

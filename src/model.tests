@@ -102,6 +102,7 @@ pub data Coach {
   skip: Target? = none,
   by_player: Bool = false,
   best_first: Bool = false,
+  by_zone: Bool = false,
   minimum: Int = 2,
 }
 
@@ -248,10 +249,18 @@ pub fn Coach.table(self, cup: Cup) -> List<(Line, Text)> {
     + sorted.map(line => (line, "{@counts(line)} {@rank(line, branches)}"))
 }
 
-// The court's 18 counts as they're read, from their back left, and then those of the net and out.
-pub fn Coach.court(self, line: Line) -> List<Int> {
-  var counts = List.filled(20, 0)
-  for hit in line.hits {
+data Cell { name: Text, balls: Int = 0, won: Int = 0 }
+
+fn Cell.share(self) -> F64 { F64(100 * @won) / F64(@balls) }
+
+const zone_names = [
+  "their back", "their middle", "their front", "our front", "our middle", "our back",
+].flat_map(row => ["left", "center", "right"].map(lane => "{row} {lane}"))
+
+// The court's 18 zones as they're read, from their back left, and then the net and out.
+fn Coach.cells(self, line: Line) -> List<Cell> {
+  var cells = (zone_names + ["net", "out"]).map(name => Cell { name })
+  for at, hit in line.hits {
     cell = match hit.landing {
       :half(team, depth, lane) if team == @team => 9 + 3 * depth + lane
       :half(_, depth, lane) => 8 - 3 * depth - lane
@@ -259,10 +268,35 @@ pub fn Coach.court(self, line: Line) -> List<Int> {
       :out => 19
     }
 
-    counts[cell] += 1
+    cells[cell].balls += 1
+    if (line.points[at].winner == @team) == line.is_ours { cells[cell].won += 1 }
   }
 
-  counts
+  cells
+}
+
+// What's written for each of those.
+pub fn Coach.court(self, line: Line) -> List<Text> {
+  @cells(line).map(cell => {
+    if not @by_zone or cell.balls == 0 or not zone_names.has(cell.name) { return "{cell.balls}" }
+    if cell.balls < @minimum { "{cell.won}/{cell.balls}" } else { "{cell.share().round()}%" }
+  })
+}
+
+pub fn Coach.zone_lines(self, line: Line) -> List<Text> {
+  if not @by_zone { return [] }
+  zones = @cells(line)[..18].filter(cell => cell.balls >= @minimum).sorted_by(cell => -cell.balls)
+  if ["All our rallies", "Ended here", "Ended without one"].has(line.title)
+      or zones.all(cell => cell.share() == zones[0].share()) {
+    return ["No best or worst zone."]
+  }
+
+  best = zones.sorted_by(cell => -cell.share())[0]
+  worst = zones.sorted_by(cell => cell.share())[0]
+  [
+    "Best zone: {best.name}, {best.won} of {best.balls}.",
+    "Worst zone: {worst.name}, {worst.won} of {worst.balls}.",
+  ]
 }
 
 pub fn Coach.rally_list(self, line: Line) -> List<Text> {
