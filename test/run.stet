@@ -61,6 +61,7 @@ fn main() {
     (down + down + enter, "Start › next attack: Our roll spike"),
     (left + left, "Our instep serve {76 * copies} {41 * copies} 54%"),
     (down + enter, "Their foot reception {21 * copies} {13 * copies} 62% 1 best"),
+    ("w", "Worst zone: their middle right, {2 * copies} of {5 * copies}."),
     ("l", "whole sets {76 * copies}"),
     (enter + "p", "MAS1 foot reception {7 * copies} {4 * copies} 57%"),
     ("r", "Our instep serve: {(76 * copies).with_commas()} rallies"),
