@@ -55,6 +55,26 @@ Each rally goes by the first such touch after the last open one, and those that 
 
 Opening a branch shows what came straight after that touch, and the trail marks the skip, as in "Start › next attack: Our roll spike". Going back returns to the skipped table, and then to the same step's ordinary one.
 
+### Wins by zone
+On any table of branches, `w` shows how often the point was won after the ball landed in each zone, and `w` again switches back. The wins are those of the selected row's Won. The shades, and the counts for net and out, still go by the number of balls. This is the sample's instep serve:
+```
+╭ What came next, most tried first ────────────────────╮    Our instep serve
+│Touch                    Rallies    Won Rate Rank     │ ┌───── their end ─────┐
+│Our instep serve              76     41  54%          │ │██66%██▒▒7/9▒▒▒▒50%▒▒│
+│ Ended here                   24     14  58%          │ │▒▒4/8▒▒░░3/3░░░░2/5░░│
+│ Their foot reception         21     13  62% 1 best   │ │   ·      ·      ·   │
+│ Their head reception         12      5  42% 3 worst  │ ╞═════════════════════╡
+│ Their thigh reception        11      5  45% 2        │ │   ·      ·      ·   │
+│ Their chest reception         8      2      too few  │ │   ·      ·      ·   │
+│                                                      │ │   ·      ·      ·   │
+│Best zone: their back left, 19 of 29.                 │ └────── our end ──────┘
+│Worst zone: their back right, 6 of 12.                │      net 8   out 2
+│Won is ours here: we won 41, they won 35.             │
+│Too few: under 10 rallies. + and - change that.       │
+╰──────────────────────────────────────────────────────╯
+```
+Where to aim is a choice too. So a zone with fewer than 10 balls has only its counts, such as 7/9 for 7 won of 9, and is never best or worst. `+` and `-` change that, as they do for the rows. Net and out are never named, and "All our rallies", "Ended here" and "Ended without one" have no best or worst zone. The two lines are shown under 80 columns too.
+
 ### Keys
 | Key | What it does |
 |-|-|
@@ -69,7 +89,8 @@ Opening a branch shows what came straight after that touch, and the trail marks 
 | `l` | keeps the late points, from when either team has a number that you pick |
 | `b` | sorts from best to worst, or by how often each was tried |
 | `p` | splits the branches by player, or joins them again |
-| `+`, `-` | changes how many rallies a choice needs to be ranked |
+| `w` | shows wins by zone, or where the balls landed again |
+| `+`, `-` | changes how many rallies a choice or a zone needs to be ranked |
 | `q` | quits |
 
 ## The scout's shorthand
@@ -112,7 +133,7 @@ A serve that's written `net` or `out` is a missed serve. It has to be its rally'
 If any line is wrong, the program lists the mistakes with their files and lines, and doesn't start.
 
 ## What's proved
-The numbers are those of the rules in NOTES.md. The first five and the last three are proved of the rows that the table is drawn from, for any team, filter, open touches and skips, by kind or by player, and in either order. Those rows are never out of date.
+The numbers are those of the rules in NOTES.md. Rules 1 to 5 and 10 to 12 are proved of the rows that the table is drawn from, for any team, filter, open touches and skips, by kind or by player, and in either order. Those rows are never out of date.
 
 1. Each rally at a step is in exactly one of the rows under it, so the Rallies column adds up. So do either team's points, counting the rallies that one team didn't win as the other's. The Won column itself needn't.
 2. Opening a branch gives a step with the same rallies, the same counts and the same touches for its court.
@@ -126,9 +147,11 @@ The numbers are those of the rules in NOTES.md. The first five and the last thre
 10. After any skips, each of a step's rallies is still in exactly one row under it, even if it has that touch many times.
 11. Opening a branch after any skips gives exactly the rallies that were counted for it.
 12. In each rally, a branch's counts and court go by the first touch after the top row's that the skip asks for, or by the very next if there's no skip. On the first screen, the search begins at the serve. Opening the branch makes that touch the top row's. A rally in "Ended without one" has no such touch, and that row goes by the top row's. Which kinds of touch count as receptions, sets, attacks and blocks is only tested.
+13. A zone's wins are from just the row's rallies whose own touch landed there, and are the same team's as the row's Won. Of the zones inside the lines that reach the minimum, the best has the largest exact share and the worst the smallest, and no other place is ever named. A row that's a choice has both exactly when two such zones' shares differ. Of equal shares, the zone with more balls is named. That the next tie goes to the first on the drawn court is only tested.
+14. Switching wins by zone changes nothing else about the team, the filters, the open touches, the rows or the selection. That `w` twice also leaves a long table scrolled as it was is only tested.
 
 ## What's only tested
 - **What the shorthand's words mean.** That covers splitting a line into words, and turning those into a score, a player, a kind, a square and a winner, and the headings into a match, a set and ends. So rule 3 is proved from the squares and ends that were read.
 - **The rest of rule 6.** That a right line is accepted, and that the other mistakes are found, such as an unknown word, a score that goes back, a set with no `near` line, a set that's loaded twice, a rally that has run into a heading or the line that isn't UTF-8. Also which lines go unchecked under a wrong heading, and printing the reports.
-- **The screen.** The keys, going back, what the menus offer, the touch that a rally opens at, that `p` splits the branches by player, the order of the rows and all drawing, including which way up the court is and which row it's drawn for. A test explores made-up tournaments by the keys, and compares the table, the court, the list of rallies and the skip menu with a plain model's.
+- **The screen.** The keys, going back, what the menus offer, the touch that a rally opens at, that `p` splits the branches by player, the order of the rows and all drawing, including which way up the court is, what's written in its zones, and which row and minimum it and the best and worst zones are shown for. A test explores made-up tournaments by the keys, and compares the table, the court, the best and worst zones, the list of rallies and the skip menu with a plain model's.
 - **That it doesn't crash.** A script also runs the built program on 100,000 rallies. No real scout's file has been tried.
