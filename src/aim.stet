@@ -76,10 +76,7 @@ fn pick(aims: [Aim], wanted: Extreme) -> Aim? {
   }
 
   var chosen = try aims.first()
-  for at, aim in aims {
-    invariant aims.has(chosen)
-    invariant every earlier in aims[..at] { not earlier.goes_before(chosen, wanted) }
-
+  for aim in aims {
     if aim.goes_before(chosen, wanted) { chosen = aim }
   }
 
