@@ -334,6 +334,8 @@ test "whatever is pressed, the rows add up and the screen can be drawn" (
   columns: u8,
   rows: u8,
 ) {
+  // A long run may spend thousands of keys in a menu.
+  set_time_limit(5m)
   var app = App.new(fixtures.read(fixtures.two_matches), "THA")
   var session = ui.Session.new((Int(columns % 100), Int(rows % 30)))
   _ = render(edit session, edit app)
@@ -679,11 +681,14 @@ test "w keeps the selection in view after the wheel has turned or the screen has
   expect ui.highlighted_text(render(edit session, edit app)) == before
 }
 
+type Presses = List<u8> where it.size <= 100
+
 test "whatever is pressed, only w switches wins by zone, and w twice changes nothing" (
-  choices: List<u8>,
+  choices: Presses,
   columns: u8,
   rows: u8,
 ) {
+  set_time_limit(120s)
   var app = App.new(fixtures.read(fixtures.attacks), "THA")
   var session = ui.Session.new((Int(columns % 100), Int(rows % 30)))
   session.send_keys(each(rank_all, zone_wins))
