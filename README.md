@@ -133,25 +133,34 @@ A serve that's written `net` or `out` is a missed serve. It has to be its rally'
 If any line is wrong, the program lists the mistakes with their files and lines, and doesn't start.
 
 ## What's proved
-The numbers are those of the rules in NOTES.md. Rules 1 to 5 and 10 to 12 are proved of the rows that the table is drawn from, for any team, filter, open touches and skips, by kind or by player, and in either order. Those rows are never out of date.
+The numbers are those of the rules in NOTES.md. What's said here about rows holds for any team, filter, open touches and skips, by kind or by player, and in either order. It's proved of the figures that the screen is drawn from, and the rows are never out of date. Reading the scout's words, taking the keys and drawing the screen are only tested, as the next section says.
 
-1. Each rally at a step is in exactly one of the rows under it, so the Rallies column adds up. So do either team's points, counting the rallies that one team didn't win as the other's. The Won column itself needn't.
-2. Opening a branch gives a step with the same rallies, the same counts and the same touches for its court.
-3. Each touch's zone is the one that the chosen team saw from its end in that rally. The same shot from the other end gets the same zone, and different squares never share one. A row's court counts that row's own touch in each of its rallies, or the serve in the first screen's top row and its "Ended without one".
-4. Each row has the wins of the team that made its touch, and each branch has its own rank among its side's. The sides are the chosen team, and all of the opponents that the filter keeps. A choice has no rate and is marked too rare exactly when it's under the minimum, and leaving out the rare choices changes no other's rank. Best means that no ranked choice of that side won a larger share and some won a smaller one, and worst is the reverse.
+A branch is a row for a touch that came next, and that's the row's touch. In the top row, "Ended here" and "Ended without one", the row's touch is the last open one. On the first screen, where none is open, those rows show the serves and the chosen team's wins.
+
+1. Each of the top row's rallies is in exactly one of the rows under it, so the Rallies column adds up. So do each team's points. The Won column needn't, since it mixes the two teams' wins.
+2. Opening a branch gives a top row with the same rallies, the same counts and the same court.
+3. Each touch's zone is the one that the chosen team saw from its end in that rally. The same shot from the other end gets the same zone, and different squares never share one. A row's court counts where the row's touch landed in each of its rallies.
+4. Each row has the wins of the team that made its touch. Our branches are ranked among ours, and the opponents' among theirs. A choice has a rate and a rank exactly when it reaches the minimum, and rarer choices change no other's rank. Best means that no ranked choice of that side won a larger share and some won a smaller one, and worst is the reverse.
 5. A row has all of the chosen team's rallies that fit the filter, the open touches and the row itself, in the scout's order, and no others. The score, the winner and the opponent are read from that team's side. Each rally keeps its players, its match, its set, and the file and line that it came from.
-6. The screen only opens if every file was read and no line was reported. Every line was then accepted as a blank, a comment, a heading or a rally, and each file's rallies were loaded once and in order, with no others. Here a rally is a line that begins with a digit. A line that's found wrong is reported with its own file and number. No rally is loaded unless it has one serve, which comes first and doesn't land in the server's half, nobody plays a ball that landed in the other team's half, and neither team has more than three players in it.
+6. No line is skipped without a report.
+   - The screen only opens if every file was read, and every line was accepted as a blank, a comment, a heading or a rally.
+   - Each line that begins with a digit is then loaded as a rally, once and in order, and nothing else is.
+   - A line that's found wrong is reported with its own file and number.
+   - Every rally that's loaded has one serve, which comes first and doesn't land in the server's half. Nobody plays a ball that landed in the other team's half, and neither team has more than three players.
 7. In every rally that's loaded, a missed serve is the last touch, and the other team is the winner.
-8. If a rally's line is accepted with the teams at their right ends, then with them at the wrong ends it's refused, or none of its touches has a square.
-9. No two teams that are loaded have names that the program takes for the same. That it ignores case, spacing and invisible characters is only tested.
-10. After any skips, each of a step's rallies is still in exactly one row under it, even if it has that touch many times.
-11. Opening a branch after any skips gives exactly the rallies that were counted for it.
-12. In each rally, a branch's counts and court go by the first touch after the top row's that the skip asks for, or by the very next if there's no skip. On the first screen, the search begins at the serve. Opening the branch makes that touch the top row's. A rally in "Ended without one" has no such touch, and that row goes by the top row's. Which kinds of touch count as receptions, sets, attacks and blocks is only tested.
-13. A zone's wins are from just the row's rallies whose own touch landed there, and are the same team's as the row's Won. Of the zones inside the lines that reach the minimum, the best has the largest exact share and the worst the smallest, and no other place is ever named. A row that's a choice has both exactly when two such zones' shares differ. Of equal shares, the zone with more balls is named. That the next tie goes to the first on the drawn court is only tested.
-14. Switching wins by zone changes nothing else about the team, the filters, the open touches, the rows or the selection. That `w` twice also leaves a long table scrolled as it was is only tested.
+8. If a rally is written correctly but its `near` line has the teams at the wrong ends, it's refused, unless it has no square to draw.
+9. No two teams that are loaded have the same name. That the comparison ignores case, spacing and invisible characters is only tested.
+10. Rule 1 holds after any skips too, even if a rally has that touch many times.
+11. Rule 2 holds after any skips too.
+12. A row's counts, its court and what comes next are all about the same touch of each rally. For a branch, that's the touch straight after the top row's, or with a skip, the first later one that the skip asks for. On the first screen, the search begins at the serve. A rally in "Ended without one" has no such touch.
+13. A zone's wins are from just the row's rallies where the row's touch landed there, and are the same team's as the row's Won.
+    - Only zones inside the lines that reach the minimum are compared. The best has the largest exact share, and the worst has the smallest.
+    - A branch, whether open or not, has a best and a worst zone exactly when two of those shares differ. No other row has them.
+    - Of equal shares, the zone with more balls is named. That a further tie goes to the first on the drawn court is only tested.
+14. Switching wins by zone leaves the team, the filters, the open touches, the rows and the selection as they were. That pressing `w` twice gives the same screen again, with a long table scrolled as it was, is only tested.
 
 ## What's only tested
-- **What the shorthand's words mean.** That covers splitting a line into words, and turning those into a score, a player, a kind, a square and a winner, and the headings into a match, a set and ends. So rule 3 is proved from the squares and ends that were read.
+- **What the shorthand's words mean.** That covers splitting a line into words, and turning those into a score, a player, a kind, a square and a winner, and the headings into a match, a set and ends. It also covers which kinds of touch count as serves, receptions, sets, attacks and blocks. So the rules above are proved of the rallies as they were read.
 - **The rest of rule 6.** That a right line is accepted, and that the other mistakes are found, such as an unknown word, a score that goes back, a set with no `near` line, a set that's loaded twice, a rally that has run into a heading or the line that isn't UTF-8. Also which lines go unchecked under a wrong heading, and printing the reports.
-- **The screen.** The keys, going back, what the menus offer, the touch that a rally opens at, that `p` splits the branches by player, the order of the rows and all drawing, including which way up the court is, what's written in its zones, and which row and minimum it and the best and worst zones are shown for. A test explores made-up tournaments by the keys, and compares the table, the court, the best and worst zones, the list of rallies and the skip menu with a plain model's.
+- **The screen.** The keys, going back, what the menus offer, the touch that a rally opens at, that `p` splits the branches by player, the order of the rows and all drawing, including which way up the court is, what's written in its zones and what they're called. Also that the court and the best and worst zones are those of the selected row, under the minimum that's in use. A test explores made-up tournaments by the keys, and compares the table, the court, the best and worst zones, the list of rallies and the skip menu with a plain model's.
 - **That it doesn't crash.** A script also runs the built program on 100,000 rallies. No real scout's file has been tried.
