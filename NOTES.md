@@ -1,7 +1,7 @@
 # Notes
 
 ## Open questions
-- Should a zone with fewer balls than the minimum have a rate? The ticket for `w` gives one to "each zone that a ball landed in", but it also calls aiming a choice, and its two example lines pass over a zone that's 3 of 3. So rule 4 is kept: such a zone shows its counts, and is never best or worst. With a minimum of 1, every zone has a rate.
+None.
 
 ## Rules that must always hold
 1. The rallies at any step are those that ended there plus those in its branches. None is lost or counted twice, and the same goes for either team's points. The Won column needn't add up, since each row shows the points of the team that made its touch, and the rest of its rallies are the other team's.
@@ -18,13 +18,14 @@
 12. A row's counts, its court and what comes next are all about the same touch of each rally.
 13. A zone's wins are from just the selected row's rallies whose own touch landed there, and are the same team's as the row's Won.
 14. Pressing `w` twice leaves everything as it was.
+15. Each of a row's rallies is counted exactly once on its court: in a zone, net, out or blocked. A blocked attack never counts for or against a zone.
 
 ## Other rules
 - The program trusts the `near` lines, and doesn't know when teams change ends. A serve into the server's own half is a mistake in the file, since it's how a forgotten change of ends shows.
 - A rally that goes on after a missed serve is reported for that, whoever wins it, and even if what follows is another serve.
 - The touch after one that lands on a square has to be by that half's team. Apart from a missed serve, either team may play on from `net` or `out`.
-- The number of touches isn't checked, since a referee can miss a fourth. Apart from a missed serve, the winner is taken as written.
-- A score may jump forward where the scout missed rallies, but can't go back. Sets may be of any length.
+- The number of touches isn't checked, since a referee can miss a fourth. Apart from a missed serve, the winner is taken as written, however unlikely the rally.
+- A score may jump forward by any amount where the scout missed rallies, but can't go back. Sets may be of any length.
 - The same set of the same match, known by its teams and title, can only be loaded once. Case, spacing and invisible characters don't make a title or a team's name a different one.
 - Teams that one file declares are known in the files after it. Codes and keywords may be in either case.
 - A `team` line that gives a new code another's name is reported with the code that has the name. The new code stays undeclared, so each `match` line that uses it is reported too.
@@ -32,7 +33,7 @@
 - Lines end with LF or CR LF. Any other line break inside a line, such as a lone CR, is a mistake, even in a comment.
 - A team's name or a match's title can't hold the end of a rally, such as `sl b5 >`, since that's how lines that were run together show. A comment can.
 - After a wrong or missing heading or an odd line break, only `team` lines are checked until the next `match` line. The lines between are checked once that mistake is mended.
-- Ranks compare exact shares, so two choices with the same rounded rate may have different ranks. Equal shares have the same rank. If a side's ranked choices are all equal, or there's only one, the rank is a dash.
+- Rates are rounded, so 199 of 200 is 100%. Ranks compare exact shares, so two choices with the same rounded rate may have different ranks. Equal shares have the same rank. If a side's ranked choices are all equal, or there's only one, the rank is a dash.
 - The step's own row, "Ended here" and "Ended without one" have no rank, and no rate if they're too rare. Their wins and courts go by the last open touch. On the first screen, their wins are the chosen team's and their courts show the serves.
 - "Ended without one" is shown even with no rallies, and on the first screen too. Its court has the same title as the top row's.
 - Each item of the "Skip to" menu counts from the last open touch, whatever skip is in use. The menu opens on that skip, and an item with no rallies can be picked.
