@@ -188,3 +188,10 @@ test "they agree on wins by zone" (seed: u64, moves: Moves) {
   start: List<Move> = [:zones, :fewer]
   explore(seed, start + moves)
 }
+
+// Each move selects another row, so this reaches every row of both teams' attacks.
+test "they agree on which attacks were blocked" (seed: u64, first: Move) {
+  set_time_limit(120s)
+  start: List<Move> = [:zones, :fewer, first]
+  explore(seed, start + List.filled(4, Move.skip(2)) + List.filled(4, Move.skip(6)))
+}

@@ -19,7 +19,7 @@ table Code | title: Str       | column: Str {
   bl       | "leg block"      | "block"
 }
 
-data Hit { team: Text, shirt: Int, code: Code, landing: Landing }
+data Hit { team: Text, shirt: Int, code: Code, landing: Landing, was_blocked: Bool = false }
 
 // `score` has each team's points before the serve, in the order of the match line.
 pub data Point { score: Map<Text, Int>, set: Int, hits: List<Hit>, winner: Text }
@@ -64,7 +64,15 @@ fn made_up_rally(edit rng: random.Rng, pair: [Str; 2]) -> (List<Hit>, Text) {
       else => :half(pair[to], rng.below(3), rng.below(3))
     }
 
-    code = Code.all[if number == 0 { rng.below(2) } else { 2 + rng.below(2 + rng.below(4)) }]
+    var code = Code.all[if number == 0 { rng.below(2) } else { 2 + rng.below(2 + rng.below(4)) }]
+
+    // A block may follow any touch by either team, but it most often follows an attack.
+    if number > 0 and hits[number - 1].code.column == "attack" {
+      if rng.below(3) == 0 { code = :bl }
+      edit attack = hits[number - 1]
+      attack.was_blocked = code is :bl and attack.team != pair[by] and attack.landing is :half(..)
+    }
+
     hits.push(Hit { team: pair[by], shirt: 1 + rng.below(2), code, landing })
     if number == 0 and landing is :net | :out { return (hits, pair[to]) }
     by = to
@@ -257,11 +265,12 @@ const zone_names = [
   "their back", "their middle", "their front", "our front", "our middle", "our back",
 ].flat_map(row => ["left", "center", "right"].map(lane => "{row} {lane}"))
 
-// The court's 18 zones as they're read, from their back left, and then the net and out.
+// The court's 18 zones as they're read, from their back left, and then net, out and blocked.
 fn Coach.cells(self, line: Line) -> List<Cell> {
-  var cells = (zone_names + ["net", "out"]).map(name => Cell { name })
+  var cells = (zone_names + ["net", "out", "blocked"]).map(name => Cell { name })
   for at, hit in line.hits {
     cell = match hit.landing {
+      :half(..) if hit.was_blocked => 20
       :half(team, depth, lane) if team == @team => 9 + 3 * depth + lane
       :half(_, depth, lane) => 8 - 3 * depth - lane
       :net => 18
@@ -277,7 +286,7 @@ fn Coach.cells(self, line: Line) -> List<Cell> {
 
 // What's written for each of those.
 pub fn Coach.court(self, line: Line) -> List<Text> {
-  @cells(line).map(cell => {
+  @cells(line).filter(cell => cell.name != "blocked" or cell.balls > 0).map(cell => {
     if not @by_zone or cell.balls == 0 or not zone_names.has(cell.name) { return "{cell.balls}" }
     if cell.balls < @minimum { "{cell.won}/{cell.balls}" } else { "{cell.share().round()}%" }
   })

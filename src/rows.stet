@@ -87,6 +87,14 @@ pub fn Row.touch_at(self, play: Play) -> Size {
   max(depth - 1, 0)
 }
 
+// Whether the row's touch is an attack that has a square, and the other team's block comes next.
+spec fn Row.is_blocked_in(self, play: Play) -> Bool {
+  own = play.shots.get(@position_in(play)) else return false
+  next = play.shots.get(@position_in(play) + 1) else return false
+  (own.kind.phase, own.zone, next.kind.phase) is (:attack, :inside(..), :block)
+    and own.side != next.side
+}
+
 // How many of the row's touches landed in each zone, and how many of those points were won.
 pub fn Row.landings(self) -> Map<Zone, Tally> {
   claim every zone: Zone {
@@ -99,6 +107,16 @@ pub fn Row.landings(self) -> Map<Zone, Tally> {
     (result.get(zone)?.won else 0) == @plays.count(
       play => play.shots.get(@position_in(play.value))?.zone == zone and play.winner == @tally.side
     )
+  }
+
+  // Each rally is on the court once, and no zone is judged by a ball that never got there.
+  claim result.values().sum(tally => tally.seen) == @plays.size
+  claim every zone, _ in result {
+    if zone is :inside(..) {
+      any play in @plays {
+        play.shots.get(@position_in(play.value))?.zone == zone and not @is_blocked_in(play.value)
+      }
+    }
   }
 
   var tallies = Map<Zone, Tally>()
