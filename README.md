@@ -40,14 +40,14 @@ Touch by touch, the counts run out before the attacks. So `n` skips to our next 
 │Touch                    Rallies    Won Rate Rank     │ ┌───── their end ─────┐
 │All our rallies              256    130  51%          │ │▓▓▓7▓▓▓▓▓▓6▓▓▓░░░2░░░│
 │ Ended without one           142     54  38%          │ │██11███▒▒▒5▒▒▒▓▓▓7▓▓▓│
-│ Our roll spike               59     41  69% 2        │ │▓▓▓8▓▓▓░░░2░░░▒▒▒5▒▒▒│
+│ Our roll spike               59     41  69% 2        │ │▓▓▓7▓▓▓   ·      ·   │
 │ Our sunback spike            26     19  73% 1 best   │ ╞═════════════════════╡
 │ Our tap                      14      9  64% 3 worst  │ │   ·      ·      ·   │
 │ Our free ball                 6      0      too few  │ │   ·      ·      ·   │
 │ Our header                    5      4      too few  │ │   ·      ·      ·   │
 │ Our scissor spike             4      3      too few  │ └────── our end ──────┘
 │                                                      │      net 5   out 1
-│Won is ours here: we won 41, they won 18.             │
+│Won is ours here: we won 41, they won 18.             │        blocked 8
 │Too few: under 10 rallies. + and - change that.       │
 ╰──────────────────────────────────────────────────────╯
 ```
@@ -55,8 +55,11 @@ Each rally goes by the first such touch after the last open one, and those that 
 
 Opening a branch shows what came straight after that touch, and the trail marks the skip, as in "Start › next attack: Our roll spike". Going back returns to the skipped table, and then to the same step's ordinary one.
 
+### Blocked attacks
+An attack is blocked if it's written with a square and the very next touch is the other team's block. Every table's court counts those apart, under net and out, if it has any. They're in no zone's count, shade or wins. An opened rally still shows the square where the blocker met the ball.
+
 ### Wins by zone
-On any table of branches, `w` shows how often the point was won after the ball landed in each zone, and `w` again switches back. The wins are those of the selected row's Won. The shades, and the counts for net and out, still go by the number of balls. This is the sample's instep serve:
+On any table of branches, `w` shows how often the point was won after the ball landed in each zone, and `w` again switches back. The wins are those of the selected row's Won. The shades, and the counts for net, out and blocked, still go by the number of balls. This is the sample's instep serve:
 ```
 ╭ What came next, most tried first ────────────────────╮    Our instep serve
 │Touch                    Rallies    Won Rate Rank     │ ┌───── their end ─────┐
@@ -73,7 +76,7 @@ On any table of branches, `w` shows how often the point was won after the ball l
 │Too few: under 10 rallies. + and - change that.       │
 ╰──────────────────────────────────────────────────────╯
 ```
-Where to aim is a choice too. So a zone with fewer than 10 balls has only its counts, such as 7/9 for 7 won of 9, and is never best or worst. `+` and `-` change that, as they do for the rows. Net and out are never named, and "All our rallies", "Ended here" and "Ended without one" have no best or worst zone. The two lines are shown under 80 columns too.
+Where to aim is a choice too. So a zone with fewer than 10 balls has only its counts, such as 7/9 for 7 won of 9, and is never best or worst. `+` and `-` change that, as they do for the rows. Net, out and blocked are never named, and "All our rallies", "Ended here" and "Ended without one" have no best or worst zone. The two lines are shown under 80 columns too.
 
 ### Keys
 | Key | What it does |
@@ -139,7 +142,7 @@ A branch is a row for a touch that came next, and that's the row's touch. In the
 
 1. Each of the top row's rallies is in exactly one of the rows under it, so the Rallies column adds up. So do each team's points. The Won column needn't, since it mixes the two teams' wins.
 2. Opening a branch gives a top row with the same rallies, the same counts and the same court.
-3. Each touch's zone is the one that the chosen team saw from its end in that rally. The same shot from the other end gets the same zone, and different squares never share one. A row's court counts where the row's touch landed in each of its rallies.
+3. Each touch's zone is the one that the chosen team saw from its end in that rally. The same shot from the other end gets the same zone, and different squares never share one. A row's court counts where the row's touch landed in each of its rallies, or that it was blocked.
 4. Each row has the wins of the team that made its touch. Our branches are ranked among ours, and the opponents' among theirs. A choice has a rate and a rank exactly when it reaches the minimum, and rarer choices change no other's rank. Best means that no ranked choice of that side won a larger share and some won a smaller one, and worst is the reverse.
 5. A row has all of the chosen team's rallies that fit the filter, the open touches and the row itself, in the scout's order, and no others. The score, the winner and the opponent are read from that team's side. Each rally keeps its players, its match, its set, and the file and line that it came from.
 6. No line is skipped without a report.
@@ -158,6 +161,7 @@ A branch is a row for a touch that came next, and that's the row's touch. In the
     - A branch, whether open or not, has a best and a worst zone exactly when two of those shares differ. No other row has them.
     - Of equal shares, the zone with more balls is named. That a further tie goes to the first on the drawn court is only tested.
 14. Switching wins by zone leaves the team, the filters, the open touches, the rows and the selection as they were. That pressing `w` twice gives the same screen again, with a long table scrolled as it was, is only tested.
+15. Each of a row's rallies is counted exactly once on its court: in a zone, net, out or blocked. It's under blocked exactly when the row's touch is a blocked attack, and is then in no zone's count or wins.
 
 ## What's only tested
 - **What the shorthand's words mean.** That covers splitting a line into words, and turning those into a score, a player, a kind, a square and a winner, and the headings into a match, a set and ends. It also covers which kinds of touch count as serves, receptions, sets, attacks and blocks. So the rules above are proved of the rallies as they were read.

@@ -35,7 +35,7 @@ pub fn advice(row: Row, landings: Map<Zone, Tally>, minimum: Minimum) -> Advice?
     }
   }
 
-  // The coach is never steered by the net, by out, or by a zone that he has hardly seen.
+  // The coach is never steered by net, out or blocked, or by a zone that he has hardly seen.
   claim if result is some(Advice { best, worst }) {
     is_a_choice
       and is_ranked(best.zone, best.tally, minimum)

@@ -7,8 +7,8 @@ import ./ranking { Minimum, Tally }
 const cell_width = 7
 const inner_width = 3 * cell_width
 
-// The title, two back lines, the net, and the counts for the net and out.
-const rows_around_cells = 5
+// The title, two back lines and the net.
+const rows_around_cells = 4
 
 const their_rows: [Depth; 3] = [:back, :middle, :front]
 const our_rows: [Depth; 3] = [:front, :middle, :back]
@@ -27,7 +27,8 @@ pub fn show(title: Str, landings: Map<Zone, Tally>, figures: Figures) {
 }
 
 fn draw(edit frame: Frame, title: Str, landings: Map<Zone, Tally>, figures: Figures) {
-  cell_height = if frame.rows >= rows_around_cells + 12 { 2 } else { 1 }
+  footer = counted_apart(landings)
+  cell_height = if frame.rows >= rows_around_cells + footer.size + 12 { 2 } else { 1 }
   net_row = 2 + 3 * cell_height
   bottom_row = net_row + 1 + 3 * cell_height
 
@@ -38,8 +39,16 @@ fn draw(edit frame: Frame, title: Str, landings: Map<Zone, Tally>, figures: Figu
   draw_half(edit frame, net_row + 1, cell_height, :ours, landings, figures)
   frame.put(0, bottom_row, "└{centered(" our end ", inner_width, "─")}┘", Style {})
 
+  for at, line in footer {
+    frame.put(0, bottom_row + 1 + at, centered(line, inner_width + 2, " "), Style {})
+  }
+}
+
+// The lines under the court, which is too narrow to have all three counts on one.
+fn counted_apart(landings: Map<Zone, Tally>) -> List<Text> {
   misses = "net {landings.get(:net)?.seen else 0}   out {landings.get(:out)?.seen else 0}"
-  frame.put(0, bottom_row + 1, centered(misses, inner_width + 2, " "), Style {})
+  blocked = landings.get(:blocked) else return [misses]
+  [misses, "blocked {blocked.seen}"]
 }
 
 fn draw_half(

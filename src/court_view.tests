@@ -34,6 +34,13 @@ test "the whole court shows, whether or not there's room for tall zones" {
   expect drawn(Map(), each(11..25)).has("     net 0   out 0")
 }
 
+test "blocked attacks have a line of their own, which always shows, and they change no shade" {
+  pairs: List<(Zone, Size)> = [(:inside(:theirs, :back, :left), 1), (:blocked, 100_000)]
+  court = drawn(Map.of_pairs(pairs), each(12..25), each(Figures.balls, :wins(1)))
+  expect court.join("\n").contains("\n     net 0   out 0\n    blocked 100000")
+  expect court[2].starts_with("│██")
+}
+
 fn their_back_row(counts: [Size; 3]) -> Map<Zone, Size> {
   Map.of(Lane.all, lane => (Zone.inside(:theirs, :back, lane), counts[Int(lane)]))
 }

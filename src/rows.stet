@@ -95,18 +95,20 @@ spec fn Row.is_blocked_in(self, play: Play) -> Bool {
     and own.side != next.side
 }
 
+spec fn Row.zone_in(self, play: Play) -> Zone? {
+  if @is_blocked_in(play) { Zone.blocked } else { play.shots.get(@position_in(play))?.zone }
+}
+
 // How many of the row's touches landed in each zone, and how many of those points were won.
 pub fn Row.landings(self) -> Map<Zone, Tally> {
   claim every zone: Zone {
-    (result.get(zone)?.seen else 0)
-      == @plays.count(play => play.shots.get(@position_in(play.value))?.zone == zone)
+    (result.get(zone)?.seen else 0) == @plays.count(play => @zone_in(play.value) == zone)
   }
 
   // A zone's wins are from those same rallies, and are the same team's as the row's.
   claim every zone: Zone {
-    (result.get(zone)?.won else 0) == @plays.count(
-      play => play.shots.get(@position_in(play.value))?.zone == zone and play.winner == @tally.side
-    )
+    (result.get(zone)?.won else 0)
+      == @plays.count(play => @zone_in(play.value) == zone and play.winner == @tally.side)
   }
 
   // Each rally is on the court once, and no zone is judged by a ball that never got there.
@@ -121,7 +123,7 @@ pub fn Row.landings(self) -> Map<Zone, Tally> {
 
   var tallies = Map<Zone, Tally>()
   for play in @plays {
-    zone = play.shots[@touch_at(play.value)].zone
+    zone = play.value.landing(@touch_at(play.value))
     edit tally = tallies.get_or_insert(zone, Tally { side: @tally.side, seen: 0, won: 0 })
     tally.seen += 1
     if play.winner == @tally.side { tally.won += 1 }

@@ -635,7 +635,7 @@ test "after a skip, zones that all lost have no best or worst" {
 test "the net is never the worst zone, and a branch opens with the same court and lines" {
   spike = zone_wins + skip_to(2) + row_at(2)
   expect advice_after([spike, each("", enter)])
-    == ["Best zone: their middle center, 5 of 5.", "Worst zone: their front center, 0 of 2."]
+    == ["Best zone: their front left, 7 of 7.", "Worst zone: their back left, 5 of 7."]
   expect zones_after([spike, enter]) == zones_after([spike])
   expect sample_screen([spike, enter]).contains("net 5 out 1")
 }

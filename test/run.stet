@@ -58,7 +58,8 @@ fn main() {
     ("", "All our rallies {256 * copies} {130 * copies} 51%"),
     ("n", "Our next attack {114 * copies}"),
     (down + down + enter, "Our sunback spike {26 * copies} {19 * copies} 73% 3"),
-    (down + down + enter, "Start › next attack: Our roll spike"),
+    (down + down, "blocked {8 * copies}"),
+    (enter, "Start › next attack: Our roll spike"),
     (left + left, "Our instep serve {76 * copies} {41 * copies} 54%"),
     (down + enter, "Their foot reception {21 * copies} {13 * copies} 62% 1 best"),
     ("w", "Worst zone: their middle right, {2 * copies} of {5 * copies}."),
