@@ -9,6 +9,16 @@ pub const teams = "team THA Thailand\nteam MAS Malaysia\n"
 pub const opening = teams + "match THA MAS Final\nset 1\nnear THA\n"
 pub const one_ace = opening + "0-0 THA1 sl a6 > THA\n"
 
+// The opponent's name and the title both have a space that a scout might leave out.
+pub const semi_final = """
+  team THA Thailand
+  team VIE Viet Nam
+  match THA VIE Semi final
+  set 1
+  near THA
+  0-0 THA1 sl a6 > THA
+  """
+
 // THA plays both matches, is named second in one, and has each end in turn. Its instep serves land
 // on the same place as it sees the court, but for the one into the net.
 pub const two_matches = """

@@ -105,6 +105,28 @@ test "another code with another name is another team, and both files may declare
   expect run_with(["a.txt", "b.txt"]) == 0 and Stderr.out.is_empty()
 }
 
+// Runs main on a.txt, which is the semi final, and then on b.txt.
+fn run_after_semi_final(later: Str) -> u8 {
+  Fs.files["a.txt"] = copy fixtures.semi_final.bytes
+  Fs.files["b.txt"] = copy later.bytes
+  run_with(["a.txt", "b.txt"])
+}
+
+test "a name without its space isn't another team" {
+  later = fixtures.semi_final.replace("VIE", "VNM").replace("Viet Nam", "Vietnam")
+  expect run_after_semi_final(later) == 1
+  expect Stderr.out.starts_with("b.txt:2: VIE already has this name.")
+}
+
+test "a title without its space isn't another match" {
+  expect run_after_semi_final(fixtures.semi_final.replace("Semi final", "Semifinal")) == 1
+  expect Stderr.out.starts_with("b.txt:4: this set was already read at a.txt:4.")
+}
+
+test "a title with a hyphen for its space is another match" {
+  expect run_after_semi_final(fixtures.semi_final.replace("Semi final", "Semi-final")) == 0
+}
+
 test "a file that's missing is reported" {
   expect run_with(["gone.txt"]) == 1 and Stderr.out.contains("no such file")
 }

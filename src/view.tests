@@ -150,6 +150,11 @@ test "two teams of one country are told apart by their names" {
     .contains(each("all opponents 2", "Malaysia 1", "Malaysia Women 1"))
 }
 
+test "a team that's declared again without its space keeps its first spelling" {
+  later = fixtures.semi_final.replace("Viet Nam", "Vietnam").replace("Semi final", "Final")
+  expect screen_after(["o"], "{fixtures.semi_final}\n{later}").contains("│ Viet Nam 2 │")
+}
+
 test "in the team and opponent menus, a name that's cut short ends with its code" {
   laos = "Lao People's Democratic Republic"
   shorthand = fixtures.two_matches
