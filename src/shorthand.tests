@@ -151,17 +151,23 @@ table Gap        | text: Str {
   and_zero_width | " \u{200b}"
 }
 
-data Typing { gap: Gap, more_gaps: List<Gap>, in_capitals: Bool, splits_accents: Bool }
+// Each gap goes in at its own place, which may be inside a word, or before a split accent.
+data Typing { drops_spaces: Bool, gaps: List<(u8, Gap)>, in_capitals: Bool, splits_accents: Bool }
 
 fn Typing.of(self, name: Str) -> Text {
-  spare = @more_gaps.map(gap => gap.text).join("")
-  spaced = spare + name.replace(" ", spare + @gap.text) + spare
-  cased = if @in_capitals { unicode.upper(spaced) } else { spaced }
-  if @splits_accents { unicode.nfd(cased) } else { cased }
+  bare = name.replace(" ", if @drops_spaces { "" } else { " " })
+  cased = if @in_capitals { unicode.upper(bare) } else { bare }
+  spelled = if @splits_accents { unicode.nfd(cased) } else { cased }
+  var pieces = spelled.char_list().map(c => "{c}")
+  for (place, gap) in @gaps { pieces.insert(place % (pieces.size + 1), gap.text) }
+  pieces.join("")
 }
 
-test "a set is a repeat exactly when its title has the same words" (one: Typing, other: Typing) {
-  titles = ["Équipe A regu 1", "Équipe A regu 2", "Equipe A regu 1", "Day 1 2", "Day 12"]
+test "a set is a repeat exactly when its title is the same, however it's typed" (
+  one: Typing,
+  other: Typing,
+) {
+  titles = ["Équipe A regu 1", "Équipe A regu 2", "Equipe A regu 1", "Day 1 2", "Day 1-2"]
   for first in titles {
     for second in titles {
       problems = read_files([
