@@ -19,6 +19,7 @@ None.
 13. A zone's wins are from just the selected row's rallies whose own touch landed there, and are the same team's as the row's Won.
 14. Pressing `w` twice leaves everything as it was.
 15. Each of a row's rallies is counted exactly once on its court: in a zone, net, out or blocked. A blocked attack never counts for or against a zone.
+16. Adding or leaving out spaces in a name or a title never makes it another team or match.
 
 ## Other rules
 - The program trusts the `near` lines, and doesn't know when teams change ends. A serve into the server's own half is a mistake in the file, since it's how a forgotten change of ends shows.
@@ -26,7 +27,7 @@ None.
 - The touch after one that lands on a square has to be by that half's team. Apart from a missed serve, either team may play on from `net` or `out`.
 - The number of touches isn't checked, since a referee can miss a fourth. Apart from a missed serve, the winner is taken as written, however unlikely the rally.
 - A score may jump forward by any amount where the scout missed rallies, but can't go back. Sets may be of any length.
-- The same set of the same match, known by its teams and title, can only be loaded once. Case, spacing and invisible characters don't make a title or a team's name a different one.
+- The same set of the same match, known by its teams and title, can only be loaded once. A rally is listed with its title as its own `match` line spells it.
 - Teams that one file declares are known in the files after it. Codes and keywords may be in either case.
 - A `team` line that gives a new code another's name is reported with the code that has the name. The new code stays undeclared, so each `match` line that uses it is reported too.
 - Files are UTF-8. One that isn't is reported at the first line that shows it. Other mistakes are only listed once every file can be read.

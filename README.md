@@ -108,7 +108,9 @@ sample/cup.txt is a whole made-up tournament. A file looks like this:
     0-0 THA1 sl a6 > THA
     1-0 MAS1 sd b3, THA2 rt b3, THA2 fq c3, THA3 ar a5 > THA
 
-A team has one code and one name, and any file may declare it again with both. Giving its name to a second code is a mistake, whatever the case, spacing or invisible characters. So two teams of one country need different names, such as Malaysia and Malaysia Women. A team that's written under both another code and another name is taken for another team.
+A team has one code and one name, and any file may declare it again with both. Giving its name to a second code is a mistake. So two teams of one country need different names, such as Malaysia and Malaysia Women. A team that's written under both another code and another name is taken for another team.
+
+Names or titles are the same if they differ only in case, spaces or invisible characters, as Viet Nam and Vietnam do. The first spelling of a name is shown. A set that's given twice is reported, but a match whose two titles differ in punctuation or wording, such as `Semi final` and `Semi-final`, is counted twice with no warning.
 
 A rally is the score before the serve, in the order of the `match` line, then its touches, then `>` and the winner. A touch is the player (team and shirt number), the kind of touch, and where it sent the ball. Write `near` in every set, and again whenever the teams change ends.
 
@@ -152,7 +154,7 @@ A branch is a row for a touch that came next, and that's the row's touch. In the
    - Every rally that's loaded has one serve, which comes first and doesn't land in the server's half. Nobody plays a ball that landed in the other team's half, and neither team has more than three players.
 7. In every rally that's loaded, a missed serve is the last touch, and the other team is the winner.
 8. If a rally is written correctly but its `near` line has the teams at the wrong ends, it's refused, unless it has no square to draw.
-9. No two teams that are loaded have the same name. That the comparison ignores case, spacing and invisible characters is only tested.
+9. No two teams that are loaded have the same name. That the comparison ignores case, spaces and invisible characters is only tested.
 10. Rule 1 holds after any skips too, even if a rally has that touch many times.
 11. Rule 2 holds after any skips too.
 12. A row's counts, its court and what comes next are all about the same touch of each rally. For a branch, that's the touch straight after the top row's, or with a skip, the first later one that the skip asks for. On the first screen, the search begins at the serve. A rally in "Ended without one" has no such touch.
@@ -166,5 +168,6 @@ A branch is a row for a touch that came next, and that's the row's touch. In the
 ## What's only tested
 - **What the shorthand's words mean.** That covers splitting a line into words, and turning those into a score, a player, a kind, a square and a winner, and the headings into a match, a set and ends. It also covers which kinds of touch count as serves, receptions, sets, attacks and blocks. So the rules above are proved of the rallies as they were read.
 - **The rest of rule 6.** That a right line is accepted, and that the other mistakes are found, such as an unknown word, a score that goes back, a set with no `near` line, a set that's loaded twice, a rally that has run into a heading or the line that isn't UTF-8. Also which lines go unchecked under a wrong heading, and printing the reports.
+- **Rule 16.** That spaces never make another team or match is tested on names and titles that have them added or left out at random.
 - **The screen.** The keys, going back, what the menus offer, the touch that a rally opens at, that `p` splits the branches by player, the order of the rows and all drawing, including which way up the court is, what's written in its zones and what they're called. Also that the court and the best and worst zones are those of the selected row, under the minimum that's in use. A test explores made-up tournaments by the keys, and compares the table, the court, the best and worst zones, the list of rallies and the skip menu with a plain model's.
 - **That it doesn't crash.** A script also runs the built program on 100,000 rallies. No real scout's file has been tried.

@@ -156,10 +156,10 @@ fn Reader.add_heading(edit self, keyword: Str, rest: Str, source: Source) {
   }
 }
 
-// Two names or titles are the same if they only differ in case, spacing or invisible characters.
+// Two names or titles are the same if they only differ in case, spaces or invisible characters.
 fn name_key(name: Str) -> Text {
   visible = unicode.split_where(name, unicode.is_default_ignorable).join("")
-  unicode.name_key(unicode.words(visible).join(" "))
+  unicode.name_key(unicode.words(visible).join(""))
 }
 
 pub spec fn names_differ(team_names: Map<Text, Text>) -> Bool {
