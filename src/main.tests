@@ -127,6 +127,17 @@ test "a title with a hyphen for its space is another match" {
   expect run_after_semi_final(fixtures.semi_final.replace("Semi final", "Semi-final")) == 0
 }
 
+test "a rally that has run into the comment after a rally or a heading is reported" {
+  (contents, line_number) = each(
+    (fixtures.opening + "0-0 THA1 sl a6 > THA # ace 1-0 THA1 sl a6 > THA", 6),
+    (fixtures.opening.replace("near THA", "near THA # toss 0-0 THA1 sl a6 > THA"), 5),
+  )
+  Fs.files["a.txt"] = copy contents.bytes
+  expect run_with(["a.txt"]) == 1
+  expect Stderr.out
+    == "a.txt:{line_number}: there's a rally in the comment. Give it a line of its own\n"
+}
+
 test "a file that's missing is reported" {
   expect run_with(["gone.txt"]) == 1 and Stderr.out.contains("no such file")
 }

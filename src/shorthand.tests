@@ -67,6 +67,12 @@ test "a title can have a score, a square or an arrow" {
   expect problems_in([teams + "match THA MAS {title}"]).is_empty()
 }
 
+test "a comment can have an arrow, and one on its own line can strike a rally out" {
+  reader =
+    read_files([opening + "0-0 THA1 sl a6 > THA # ace, speed > 70\n  # 1-0 THA1 sl a6 > THA"])
+  expect reader.problems.is_empty() and reader.tournament.rallies.size == 1
+}
+
 test "a spare CR or a page break hides nothing at either end of a line" {
   reader = read_files([opening + "\x0c\n\r0-0 THA1 sl b5 > THA\r\r\n"])
   expect reader.problems.is_empty() and reader.tournament.rallies.size == 1
