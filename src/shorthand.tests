@@ -51,7 +51,9 @@ test "a match that was run together on one line isn't taken for a title" {
 }
 
 test "whichever lines are run together, every rally is loaded or there's a problem" {
-  lines = fixtures.two_matches.lines()
+  comment = each("", "#", " # ace", " # no. #1, speed > 70")
+  lines =
+    fixtures.two_matches.lines().map(line => line + if line.is_empty() { "" } else { comment })
   gap = each("", " ", "\t")
   for start in 0..lines.size {
     for end in start + 1..=lines.size {
