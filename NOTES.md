@@ -32,7 +32,6 @@ None.
 - A `team` line that gives a new code another's name is reported with the code that has the name. The new code stays undeclared, so each `match` line that uses it is reported too.
 - Files are UTF-8. One that isn't is reported at the first line that shows it. Other mistakes are only listed once every file can be read.
 - Lines end with LF or CR LF. Any other line break inside a line, such as a lone CR, is a mistake, even in a comment.
-- A team's name or a match's title can't hold the end of a rally, such as `sl b5 >`, since that's how lines that were run together show. A comment can.
 - After a wrong or missing heading or an odd line break, only `team` lines are checked until the next `match` line. The lines between are checked once that mistake is mended.
 - Rates are rounded, so 199 of 200 is 100%. Ranks compare exact shares, so two choices with the same rounded rate may have different ranks. Equal shares have the same rank. If a side's ranked choices are all equal, or there's only one, the rank is a dash.
 - The step's own row, "Ended here" and "Ended without one" have no rank, and no rate if they're too rare. Their wins and courts go by the last open touch. On the first screen, their wins are the chosen team's and their courts show the serves.

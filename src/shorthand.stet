@@ -120,10 +120,21 @@ fn Reader.add_line(edit self, source: Source) {
 
   line = without_comment(source.text)
   if is_rally(source.text) {
+    check_comment(source.text)
     @add_rally(source)
   } else if not line.is_empty() {
     (keyword, rest) = first_word(line)
     @add_heading(keyword.lower_ascii(), rest, source)
+
+    // This comes second, so that a team's matches aren't reported for lack of its team line.
+    check_comment(source.text)
+  }
+}
+
+// A comment takes the rest of its line, so it would swallow a rally that was run into it.
+fn check_comment(line: Str) {
+  if line.cut('#').1 is some(comment) and rally_line.has_ending(comment) {
+    fail Mistake { message: "there's a rally in the comment. Give it a line of its own" }
   }
 }
 

@@ -75,6 +75,15 @@ test "a comment can have an arrow, and one on its own line can strike a rally ou
   expect reader.problems.is_empty() and reader.tournament.rallies.size == 1
 }
 
+test "a rally in the comment on any line is the one problem, unless nothing comes before it" {
+  var lines = fixtures.two_matches.lines().map(line => "{line}")
+  at = each(0..lines.size)
+  expected: List<Size> = if lines[at].is_empty() { [] } else { [at + 1] }
+  lines[at] += each(" # ace 1-0 THA1 sl a6 > THA", "#SL NET>", " # one # sl a6 > THA # two")
+  expect read_files([lines.join("\n")]).problems.map(problem => problem.source.line_number)
+    == expected
+}
+
 test "a spare CR or a page break hides nothing at either end of a line" {
   reader = read_files([opening + "\x0c\n\r0-0 THA1 sl b5 > THA\r\r\n"])
   expect reader.problems.is_empty() and reader.tournament.rallies.size == 1
