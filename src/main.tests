@@ -138,6 +138,23 @@ test "a rally that has run into the comment after a rally or a heading is report
     == "a.txt:{line_number}: there's a rally in the comment. Give it a line of its own\n"
 }
 
+test "a report spells out what can't be seen, and keeps the letters of any script" {
+  lines: List<Text> = [
+    "0-0 THA1 \x1b[8m a6 > THA",
+    "1-0 THA1\u{a0}sl a6 > THA",
+    "2-0 THA1 เสิร์ฟ a6 > THA",
+    "\u{feff}team THA Thailand",
+  ]
+  Fs.files["a.txt"] = concat([each("", "\u{feff}"), fixtures.opening, lines.join("\n")])
+  expect run_with(["a.txt"]) == 1
+  expect Stderr.out.utf8_lossy().lines() == [
+    `a.txt:6: "<U+001B>[8m" isn't a kind of touch`,
+    `a.txt:7: "THA1<U+00A0>sl a6" isn't a player, a kind of touch and a zone`,
+    `a.txt:8: "เสิร์ฟ" isn't a kind of touch`,
+    `a.txt:9: a line begins with team, match, set, near or a score, but found "<U+FEFF>team"`,
+  ]
+}
+
 test "a file that's missing is reported" {
   expect run_with(["gone.txt"]) == 1 and Stderr.out.contains("no such file")
 }
