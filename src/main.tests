@@ -155,6 +155,43 @@ test "a report spells out what can't be seen, and keeps the letters of any scrip
   ]
 }
 
+// Controls, marks of direction, spaces, and others that draw nothing, one of which is a letter.
+const unseen_codes: List<Text> = [
+  "0000", "0008", "001B", "007F", "009B", "061C", "202E", "00A0", "2009", "3000", "00AD", "034F",
+  "200B", "200D", "2800", "3164", "FE0F", "FEFF", "FFF9", "E0041",
+]
+
+// Each line gets a report that repeats the text around its "~".
+const repeated_lines: List<Text> = [
+  "te~am KOR Korea",
+  "team KOR Ko~rea\nteam KOR Japan",
+  "match THA K~OR",
+  "near T~HA",
+  "0~-0 THA1 sl a6 > THA",
+  "0-0 THA1~sl a6 > THA",
+  "0-0 THA~1 sl a6 > THA",
+  "0-0 THA1 s~l a6 > THA",
+  "0-0 THA1 sl a~6 > THA",
+  "0-0 THA1 sl a6 > T~HA",
+]
+
+fn reports_on(line: Str) -> Text {
+  Fs.files["a.txt"] = concat([fixtures.opening, line])
+  Stderr.out = []
+  expect run_with(["a.txt"]) == 1
+  Stderr.out.utf8_lossy()
+}
+
+test "every report that repeats a file's text has each unseen character's code in its place" {
+  line = each(repeated_lines)
+  plain = reports_on(line)
+  expect plain.contains("~")
+  for code in unseen_codes {
+    unseen = Char.of(u32(code.parse_digits(16) else panic("it's hex"))) else panic("it's a Char")
+    expect reports_on(line.replace("~", "{unseen}")) == plain.replace("~", "<U+{code}>")
+  }
+}
+
 test "a file that's missing is reported" {
   expect run_with(["gone.txt"]) == 1 and Stderr.out.contains("no such file")
 }
