@@ -20,6 +20,7 @@ None.
 14. Pressing `w` twice leaves everything as it was.
 15. Each of a row's rallies is counted exactly once on its court: in a zone, net, out or blocked. A blocked attack never counts for or against a zone.
 16. Adding or leaving out spaces in a name or a title never makes it another team or match.
+17. No report prints a file's control or invisible characters as they are, but for a tab.
 
 ## Other rules
 - The program trusts the `near` lines, and doesn't know when teams change ends. A serve into the server's own half is a mistake in the file, since it's how a forgotten change of ends shows.
@@ -31,6 +32,7 @@ None.
 - Teams that one file declares are known in the files after it. Codes and keywords may be in either case.
 - A `team` line that gives a new code another's name is reported with the code that has the name. The new code stays undeclared, so each `match` line that uses it is reported too.
 - Files are UTF-8. One that isn't is reported at the first line that shows it. Other mistakes are only listed once every file can be read.
+- A report spells out such characters as `<U+001B>` in a file's name and in `--team` too. Private-use and unassigned characters count as invisible, and so do the Hangul fillers, though Unicode calls those letters.
 - Lines end with LF or CR LF. Any other line break inside a line, such as a lone CR, is a mistake, even in a comment.
 - After a wrong or missing heading or an odd line break, only `team` lines are checked until the next `match` line. The lines between are checked once that mistake is mended.
 - Rates are rounded, so 199 of 200 is 100%. Ranks compare exact shares, so two choices with the same rounded rate may have different ranks. Equal shares have the same rank. If a side's ranked choices are all equal, or there's only one, the rank is a dash.

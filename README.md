@@ -137,7 +137,7 @@ A serve that's written `net` or `out` is a missed serve. It has to be its rally'
 
 A comment begins with `#`. A name, a title, or a comment that follows a rally or a heading on its line, can't hold the end of a rally, such as `sl a6 >`, since that's how lines that were run together show. A line that's only a comment may hold one, so you can strike a rally out by putting `#` before it.
 
-If any line is wrong, the program lists the mistakes with their files and lines, and doesn't start.
+If any line is wrong, the program lists the mistakes with their files and lines, and doesn't start. Where a report repeats a file's text, each control or invisible character, and each space, is written as in `<U+00A0>`, except for a plain space or a tab. A byte order mark, `<U+FEFF>`, may begin a file, but not a later line.
 
 ## What's proved
 The numbers are those of the rules in NOTES.md. What's said here about rows holds for any team, filter, open touches and skips, by kind or by player, and in either order. It's proved of the figures that the screen is drawn from, and the rows are never out of date. Reading the scout's words, taking the keys and drawing the screen are only tested, as the next section says.
@@ -166,10 +166,11 @@ A branch is a row for a touch that came next, and that's the row's touch. In the
     - Of equal shares, the zone with more balls is named. That a further tie goes to the first on the drawn court is only tested.
 14. Switching wins by zone leaves the team, the filters, the open touches, the rows and the selection as they were. That pressing `w` twice gives the same screen again, with a long table scrolled as it was, is only tested.
 15. Each of a row's rallies is counted exactly once on its court: in a zone, net, out or blocked. It's under blocked exactly when the row's touch is a blocked attack, and is then in no zone's count or wins.
+16. That spaces never make another team or match is only tested, on names and titles that have them added or left out at random.
+17. But for plain spaces, tabs and the ends of its lines, no report on the files has a control character, a space, or a character that Unicode lists as invisible (default ignorable). What's written in their place, that a few other blank characters get the same, and that letters stay as they are, is only tested.
 
 ## What's only tested
 - **What the shorthand's words mean.** That covers splitting a line into words, and turning those into a score, a player, a kind, a square and a winner, and the headings into a match, a set and ends. It also covers which kinds of touch count as serves, receptions, sets, attacks and blocks. So the rules above are proved of the rallies as they were read.
 - **The rest of rule 6.** That a right line is accepted, and that the other mistakes are found, such as an unknown word, a score that goes back, a set with no `near` line, a set that's loaded twice, a rally that has run into a heading or a comment, or the line that isn't UTF-8. Also which lines go unchecked under a wrong heading, and printing the reports.
-- **Rule 16.** That spaces never make another team or match is tested on names and titles that have them added or left out at random.
 - **The screen.** The keys, going back, what the menus offer, the touch that a rally opens at, that `p` splits the branches by player, the order of the rows and all drawing, including which way up the court is, what's written in its zones and what they're called. Also that the court and the best and worst zones are those of the selected row, under the minimum that's in use. A test explores made-up tournaments by the keys, and compares the table, the court, the best and worst zones, the list of rallies and the skip menu with a plain model's.
 - **That it doesn't crash.** A script also runs the built program on 100,000 rallies. No real scout's file has been tried.

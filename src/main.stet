@@ -5,7 +5,6 @@ import cli
 import io
 import screen_io { ScreenIo }
 import terminal
-import unicode
 import extra/term_ui as ui
 import ./app { App }
 import ./explorer { Query }
@@ -14,6 +13,7 @@ import ./rally_line
 import ./ranking { Minimum }
 import ./shorthand
 import ./tournament { Tournament }
+import ./unseen
 import ./view
 
 type Files = List<cli.File> where it.size > 0
@@ -140,15 +140,12 @@ fn explore(options: Options) -> ui.Ending {
 fn main() -> u8 {
   // Nothing in a file can act on the terminal, or be in a report without being seen.
   claim before io.print_error(report) {
-    every c in report.char_list() {
-      c is ' ' | '\t' | '\n'
-        or not (c.is_unsafe_to_print() or c.is_space() or unicode.is_default_ignorable(c))
-    }
+    every c in report.char_list() { unseen.can_be_printed(c) }
   }
 
   options = cli.read<Options>("rallies") catch e { return cli.report(e) }
   ending = explore(options) catch failure {
-    io.print_error(failure.message)
+    io.print_error(unseen.spell_out(failure.message))
     return 1
   }
 

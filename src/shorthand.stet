@@ -123,8 +123,8 @@ fn Reader.add_line(edit self, source: Source) {
     check_comment(source.text)
     @add_rally(source)
   } else if not line.is_empty() {
-    (keyword, rest) = first_word(line)
-    @add_heading(keyword.lower_ascii(), rest, source)
+    (word, rest) = first_word(line)
+    @add_heading(word, rest, source)
 
     // This comes second, so that a team's matches aren't reported for lack of its team line.
     check_comment(source.text)
@@ -147,7 +147,9 @@ fn has_odd_break(line: Str) -> Bool {
   odd_breaks.any(odd => trimmed.contains(odd))
 }
 
-fn Reader.add_heading(edit self, keyword: Str, rest: Str, source: Source) {
+fn Reader.add_heading(edit self, word: Str, rest: Str, source: Source) {
+  keyword = word.lower_ascii()
+
   // A name or a title takes the rest of its line, so it would swallow lines that were run together.
   if keyword is "team" | "match" and rally_line.has_ending(rest) {
     fail Mistake {
@@ -163,7 +165,9 @@ fn Reader.add_heading(edit self, keyword: Str, rest: Str, source: Source) {
       edit heading = @heading else fail Mistake { message: "near comes after a match line" }
       heading.near = rally_line.parse_team(rest, heading.fixture)
     }
-    else => fail Mistake { message: "a line begins with team, match, set, near or a score" }
+    else => fail Mistake {
+      message: "a line begins with team, match, set, near or a score, but found \"{word}\"",
+    }
   }
 }
 

@@ -106,7 +106,7 @@ test "a wrong heading says why" {
     ("match THA KOR", "no team line declares KOR"),
     ("set two", "a set has a number, as in set 1"),
     ("near KOR", `expected THA or MAS, but found "KOR"`),
-    ("mach THA MAS", "a line begins with team, match, set, near or a score"),
+    ("Mach THA MAS", `a line begins with team, match, set, near or a score, but found "Mach"`),
   )
   expect problems_in([opening + line]) == ["file1:6: {message}"]
 }
