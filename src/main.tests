@@ -192,6 +192,13 @@ test "every report that repeats a file's text has each unseen character's code i
   }
 }
 
+test "set 0 is the one report, and a set 4 loads" {
+  refusal = "a.txt:4: sets are numbered from 1\n"
+  (number, exit_code, report) = each(("0", 1, refusal), ("00", 1, refusal), ("4", 0, ""))
+  Fs.files["a.txt"] = fixtures.one_ace.replace("set 1", "set {number}").into_bytes()
+  expect run_with(["a.txt"]) == exit_code and Stderr.out == report
+}
+
 test "a file that's missing is reported" {
   expect run_with(["gone.txt"]) == 1 and Stderr.out.contains("no such file")
 }
