@@ -1,7 +1,7 @@
 // A rally from the chosen team's side. Everything that the coach sees is made from Plays, which
 // have no ends and none of the scout's squares.
 import ./court { Side, Zone }
-import ./tournament { Kind, Rally, Slot, Source, Touch }
+import ./tournament { Kind, Rally, SetNumber, Slot, Source, Touch }
 
 pub data Player { team: Text, shirt: Size }
 
@@ -14,7 +14,7 @@ pub data Shot { side: Side, player: Player, kind: Kind, zone: Zone }
 pub data Play {
   opponent: Text,
   match_title: Text,
-  set_number: Size,
+  set_number: SetNumber,
   our_points: Size,
   their_points: Size,
   shots: List<Shot>,

@@ -8,19 +8,19 @@
 //     0-0 THA1 sl b5, MAS2 rf out > THA
 import unicode
 import ./rally_line { Mistake, first_word, without_comment }
-import ./tournament { Fixture, Occasion, Rally, Slot, Source, Tournament }
+import ./tournament { Fixture, Occasion, Rally, SetNumber, Slot, Source, Tournament }
 
 pub data Problem { source: Source, message: Text }
 
 pub fn Problem.describe(self) -> Text { "{@source.file}:{@source.line_number}: {@message}" }
 
 // A set, whichever way round its match names the teams.
-data SetKey { teams: List<Text>, title: Text, number: Size }
+data SetKey { teams: List<Text>, title: Text, number: SetNumber }
 
 // What the headings have said since the last `match`.
 data Heading {
   fixture: Fixture,
-  set_number: Size? = none,
+  set_number: SetNumber? = none,
   near: Slot? = none,
   // The lowest score that the set's next rally can have. It's higher if the scout missed some.
   least_score: (Int, Int) = (0, 0),

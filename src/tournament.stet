@@ -63,8 +63,10 @@ pub fn Score.of(self, slot: Slot) -> Size {
   if slot is :first { @first } else { @second }
 }
 
+pub type SetNumber = Size where it >= 1
+
 // When a rally was played, and which team had the near end.
-pub data Occasion { fixture: Fixture, set_number: Size, near: Slot }
+pub data Occasion { fixture: Fixture, set_number: SetNumber, near: Slot }
 
 pub fn Occasion.end_of(self, slot: Slot) -> End {
   if slot == @near { :near } else { :far }
