@@ -112,7 +112,7 @@ A team has one code and one name, and any file may declare it again with both. G
 
 Names or titles are the same if they differ only in case, spaces or invisible characters, as Viet Nam and Vietnam do. The first spelling of a name is shown. A set that's given twice is reported, but a match whose two titles differ in punctuation or wording, such as `Semi final` and `Semi-final`, is counted twice with no warning.
 
-A rally is the score before the serve, in the order of the `match` line, then its touches, then `>` and the winner. A touch is the player (team and shirt number), the kind of touch, and where it sent the ball. Write `near` in every set, and again whenever the teams change ends.
+A rally is the score before the serve, in the order of the `match` line, then its touches, then `>` and the winner. A touch is the player (team and shirt number), the kind of touch, and where it sent the ball. Sets are numbered from 1. Write `near` in every set, and again whenever the teams change ends.
 
 | Serves | Receptions and digs | Sets (feeds) | Attacks | Blocks |
 |-|-|-|-|-|

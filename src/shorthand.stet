@@ -226,8 +226,9 @@ fn Reader.start_match(edit self, rest: Str) {
 // The teams change ends between sets, so each set has to say again who is near.
 fn Reader.start_set(edit self, rest: Str, source: Source) {
   edit heading = @heading else fail Mistake { message: "set comes after a match line" }
-  number = rally_line.parse_number(rest)
+  written = rally_line.parse_number(rest)
     else fail Mistake { message: "a set has a number, as in set 1" }
+  number = SetNumber.of(written) else fail Mistake { message: "sets are numbered from 1" }
 
   fixture = heading.fixture
   teams = [fixture.first, fixture.second].sorted()
