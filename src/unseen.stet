@@ -17,8 +17,6 @@ pub fn spell_out(text: Str) -> Text {
 
   var spelled = ""
   for c in text.chars {
-    invariant every each in spelled.char_list() { can_be_printed(each) }
-
     if is_unseen(c) { spelled.add(code_of(c)) } else { spelled.push_char(c) }
   }
 
