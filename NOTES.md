@@ -43,7 +43,7 @@ None.
 - A branch that's opened by player after a skip has the rallies where that player made the first such touch, and not those where he made a later one.
 - Under 80 columns, the table of branches takes the court's room, and a line says that the court needs 80 columns. A rally that's opened touch by touch keeps its court.
 - An original rally's touches and court are shown from the chosen team's side. The scout's line is quoted under them, unchanged and labeled.
-- The court's shades are relative to its busiest zone inside the lines.
+- The court's shades are relative to its busiest zone inside the lines. On a screen that's too short for it, the court is cut off from the bottom, where the counts for blocked, net and out are.
 - `w` works on any table of branches, skipped or not, and does nothing in a menu, a list of rallies or an opened rally. Wins by zone start off, and nothing else switches them, not even picking another team.
 - Zones are compared by exact shares. Of equal ones, the best or worst is the one where more balls landed, and then the first on the drawn court, read row by row. There's neither if the zones that reach the minimum all have the same share, or there are fewer than two.
 - A filter keeps the open touches and all skips, even if no rally is left. Picking another team clears those and the opponent.

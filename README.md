@@ -171,6 +171,6 @@ A branch is a row for a touch that came next, and that's the row's touch. In the
 
 ## What's only tested
 - **What the shorthand's words mean.** That covers splitting a line into words, and turning those into a score, a player, a kind, a square and a winner, and the headings into a match, a set and ends. It also covers which kinds of touch count as serves, receptions, sets, attacks and blocks. So the rules above are proved of the rallies as they were read.
-- **The rest of rule 6.** That a right line is accepted, and that the other mistakes are found, such as an unknown word, a score that goes back, a set with no `near` line, a set that's loaded twice, a rally that has run into a heading or a comment, or the line that isn't UTF-8. Also which lines go unchecked under a wrong heading, and printing the reports.
+- **The rest of rule 6.** That a right line is accepted, and that the other mistakes are found, such as an unknown word, a score that goes back, a set with no `near` line, a set that's loaded twice, a rally that has run into a heading or a comment, or the line that isn't UTF-8. Also which lines go unchecked under a wrong heading, and that every report is printed.
 - **The screen.** The keys, going back, what the menus offer, the touch that a rally opens at, that `p` splits the branches by player, the order of the rows and all drawing, including which way up the court is, what's written in its zones and what they're called. Also that the court and the best and worst zones are those of the selected row, under the minimum that's in use. A test explores made-up tournaments by the keys, and compares the table, the court, the best and worst zones, the list of rallies and the skip menu with a plain model's.
 - **That it doesn't crash.** A script also runs the built program on 100,000 rallies. No real scout's file has been tried.

@@ -1,4 +1,5 @@
 # Reviews
+The second review's bug is fixed, and the owner has answered both reviews' questions. README.md and NOTES.md have today's rules.
 
 ## 2027-01-08, at 6691b94
 **No bug was found.**
