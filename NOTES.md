@@ -32,7 +32,7 @@ None.
 - Teams that one file declares are known in the files after it. Codes and keywords may be in either case.
 - A `team` line that gives a new code another's name is reported with the code that has the name. The new code stays undeclared, so each `match` line that uses it is reported too.
 - Files are UTF-8. One that isn't is reported at the first line that shows it. Other mistakes are only listed once every file can be read.
-- A report spells out such characters as `<U+001B>` in a file's name and in `--team` too. Private-use and unassigned characters count as invisible, and so do the Hangul fillers, though Unicode calls those letters.
+- A report writes the codes of control and invisible characters and odd spaces in a file's name and in `--team` too. Private-use and unassigned characters count as invisible, and so do the Hangul fillers, though Unicode calls those letters.
 - Lines end with LF or CR LF. Any other line break inside a line, such as a lone CR, is a mistake, even in a comment.
 - After a wrong or missing heading or an odd line break, only `team` lines are checked until the next `match` line. The lines between are checked once that mistake is mended.
 - Rates are rounded, so 199 of 200 is 100%. Ranks compare exact shares, so two choices with the same rounded rate may have different ranks. Equal shares have the same rank. If a side's ranked choices are all equal, or there's only one, the rank is a dash.
