@@ -1,15 +1,8 @@
 // Explores made-up tournaments by the keys, and compares each screen with the model's.
-import extra/term_ui as ui
-import ./app { App }
 import ./explorer { Query }
-import ./fixtures
+import ./keystrokes { left, open_row, select_row }
 import ./model { Coach, Cup }
-import ./view
-
-const down = "\x1b[B"
-const left = "\x1b[D"
-const home = "\x1b[H"
-const enter = "\r"
+import ./screens { Program }
 
 // Each number picks one of the rows or items that are on offer.
 type Move =
@@ -28,8 +21,6 @@ type Move =
 
 type Moves = List<Move> where it.size <= 12
 
-fn to_row(at: Int) -> Text { home + down.repeat(at) }
-
 // Makes the move in the model, and returns the keys that make it in the program.
 fn keys_for(move: Move, edit coach: Coach, cup: Cup) -> Text {
   match move {
@@ -39,11 +30,11 @@ fn keys_for(move: Move, edit coach: Coach, cup: Cup) -> Text {
       if lines.size == first_branch { return "" }
       at = first_branch + pick % (lines.size - first_branch)
       coach.path.push(model.Opened { title: lines[at].0.title, skip: coach.skip.take() })
-      to_row(at) + enter
+      open_row(at)
     }
     :skip(pick) => {
       coach.skip = model.targets[pick % 8]
-      "n{to_row(pick % 8)}{enter}"
+      "n" + open_row(pick % 8)
     }
     :back => {
       coach.skip = if coach.skip is none { coach.path.pop()?.skip } else { none }
@@ -55,20 +46,20 @@ fn keys_for(move: Move, edit coach: Coach, cup: Cup) -> Text {
         coach = Coach { ..coach, team, opponent: none, path: [], skip: none }
       }
 
-      "t{to_row(pick % 3)}{enter}"
+      "t" + open_row(pick % 3)
     }
     :opponent(pick) => {
       coach.opponent = coach.opponents().get(Int(pick % 3) - 1)
-      "o{to_row(pick % 3)}{enter}"
+      "o" + open_row(pick % 3)
     }
     :standing(pick) => {
       coach.standing = ["any score", "ahead", "level", "behind", "within 2 points"][pick % 5]
-      "s{to_row(pick % 5)}{enter}"
+      "s" + open_row(pick % 5)
     }
     :late(pick) => {
       scores = coach.scores_reached(cup)
       coach.from_points = scores[pick % scores.size]
-      "l{to_row(pick % scores.size)}{enter}"
+      "l" + open_row(pick % scores.size)
     }
     :split => {
       coach.by_player = not coach.by_player
@@ -93,66 +84,25 @@ fn keys_for(move: Move, edit coach: Coach, cup: Cup) -> Text {
   }
 }
 
-data Program { app: App, session: ui.Session }
-
-// Returns the screen's lines.
-fn Program.press(edit self, keys: Str) -> List<Text> {
-  @session.send_keys(keys)
-  frame = @session.render((edit provider) => with ui.View = edit provider { view.show(edit @app) })
-  frame.text().lines().map(line => "{line}")
-}
-
-// The rows from the first panel's header to its first empty line, with single spaces.
-fn table_on(screen: [Text]) -> List<Text> {
-  rows = screen[4..]
-    .filter(line => line.starts_with("│"))
-    .map(line => line.split_text("│").list()[1].words().list().join(" "))
-  rows[..(rows.find("") else panic("the table should fit"))]
-}
-
-// The counts and rates beside the panel, under the court's title.
-fn court_on(screen: [Text]) -> List<Text> {
-  var court = screen[3..]
-    .filter(line => line.starts_with("│"))
-    .map(line => line.split_text("│").list()[2..].join(" "))
-    .join(" ")
-  for shade in ["░", "▒", "▓", "█"] { court = court.replace(shade, " ") }
-  court.replace("·", "0").words().filter(word => word[0].is_digit()).map(word => "{word}")
-}
-
-fn zone_lines_on(screen: [Text]) -> List<Text> {
-  screen
-    .filter(line => line.contains(" zone"))
-    .map(line => "{line.split_text("│").list()[1].trim()}")
-}
-
-// The items of the menu that's open, which is 40 columns wide and in the middle.
-fn menu_on(screen: [Text]) -> List<Text> {
-  top = screen.find_where(line => line.contains("╭ Skip to")) else panic("the menu should be open")
-  screen[top + 2..top + 10].map(
-    line => line.char_list()[21..59].map(c => "{c}").join("").words().list().join(" ")
-  )
-}
-
 // After each move, this checks the table, one row's court, zones and rallies, and the skip menu.
 fn explore(seed: u64, moves: [Move]) {
   cup = model.made_up_cup(seed)
   var coach = Coach {}
-  var program = Program {
-    app: App.new(fixtures.read(cup.shorthand), coach.team, Query { minimum: coach.minimum }),
-    session: ui.Session.new((80, 42)),
-  }
-
+  var program = Program.new(cup.shorthand, (80, 42), Query { minimum: coach.minimum })
   for turn, move in moves {
     keys = keys_for(move, edit coach, cup)
     lines = coach.table(cup)
     at = (Int(seed % 8) + turn) % lines.size
-    screen = program.press(keys + to_row(at))
-    expect table_on(screen) == lines.map(line => line.1)
-    expect court_on(screen) == coach.court(lines[at].0)
-    expect zone_lines_on(screen) == coach.zone_lines(lines[at].0)
-    expect table_on(program.press("r")) == coach.rally_list(lines[at].0)
-    expect menu_on(program.press(left + "n")) == coach.skip_menu(cup)
+    screen = program.press(keys + select_row(at))
+    expect screen.table() == lines.map(line => line.1)
+
+    (line, court) = (lines[at].0, screen.court())
+    expect court.theirs + court.ours + court.footer == coach.court(line)
+    expect screen.zone_lines() == coach.zone_lines(line)
+    expect program.press("r").table() == coach.rally_list(line)
+
+    skips = program.press(left + "n")
+    expect skips.text().contains("╭ Skip to") and skips.menu() == coach.skip_menu(cup)
     _ = program.press(left)
   }
 }

@@ -284,12 +284,20 @@ fn Coach.cells(self, line: Line) -> List<Cell> {
   cells
 }
 
-// What's written for each of those.
+// What's written in each row of zones, and then under the court.
 pub fn Coach.court(self, line: Line) -> List<Text> {
-  @cells(line).filter(cell => cell.name != "blocked" or cell.balls > 0).map(cell => {
-    if not @by_zone or cell.balls == 0 or not zone_names.has(cell.name) { return "{cell.balls}" }
-    if cell.balls < @minimum { "{cell.won}/{cell.balls}" } else { "{cell.share().round()}%" }
-  })
+  cells = @cells(line)
+  zones = cells[..18].map(cell => @zone_text(cell))
+  var written = List.filled_by(6, row => zones[3 * row..3 * row + 3].join(" "))
+  written.push("net {cells[18].balls} out {cells[19].balls}")
+  if cells[20].balls > 0 { written.push("blocked {cells[20].balls}") }
+  written
+}
+
+fn Coach.zone_text(self, cell: Cell) -> Text {
+  if cell.balls == 0 { return "·" }
+  if not @by_zone { return "{cell.balls}" }
+  if cell.balls < @minimum { "{cell.won}/{cell.balls}" } else { "{cell.share().round()}%" }
 }
 
 pub fn Coach.zone_lines(self, line: Line) -> List<Text> {

@@ -1,0 +1,12 @@
+// What a terminal sends for each key, and the keys for a coach's usual moves.
+
+pub const up = "\x1b[A"
+pub const down = "\x1b[B"
+pub const left = "\x1b[D"
+pub const enter = "\r"
+const home = "\x1b[H"
+
+// The rows of a table or a menu are counted from 0.
+pub fn select_row(at: Int) -> Text { home + down.repeat(at) }
+
+pub fn open_row(at: Int) -> Text { select_row(at) + enter }
