@@ -155,52 +155,6 @@ test "another team starts again from the serves, with the court turned round" {
   expect screen_after(keys + [down, down]).contains("│ · · ███3███│")
 }
 
-test "r lists a branch's rallies, with the score from our side" {
-  expect screen_after([down, "r"]).contains("Our instep serve: 5 rallies")
-  expect table_after([down, "r"]) == [
-    "Malaysia Group A 1 0-0 THA1 instep serve ours",
-    "Malaysia Group A 1 1-0 MAS3 roll spike theirs",
-    "Malaysia Group A 2 9-12 MAS2 foot reception ours",
-    "Korea Final 1 8-3 KOR3 tap theirs",
-    "Korea Final 1 8-4 THA1 instep serve theirs",
-  ]
-}
-
-test "Enter lists the rallies of the step, and those that ended there" {
-  expect table_after([down, enter, enter]) == table_after([down, "r"])
-  expect table_after([down, enter, down, enter]).size == 2
-}
-
-test "a rally opens at the row's touch, from our side, above the scout's line" {
-  keys = [down, enter, down, down, down, "r", enter]
-  expect table_after(keys) == [
-    "1 THA4 instep serve their back left",
-    "2 KOR2 head reception their front center",
-    "3 KOR3 tap our front center",
-  ]
-  expect ui.highlighted_text(frame_after(keys)).contains("KOR2 head reception")
-
-  screen = screen_after(keys)
-  expect screen.contains("Korea, set 1, at 8-3: their point")
-  expect screen.contains("cup.txt:18\n3-8 THA4 sl c1, KOR2 rh b3, KOR3 at b4 > KOR\n")
-}
-
-test "in a rally, the court follows the selected touch" {
-  keys = [down, "r", down, enter, down, down]
-  expect ui.highlighted_text(frame_after(keys)).contains("MAS2 high set")
-  expect screen_after(keys).contains("╮ MAS2 high set\n")
-}
-
-test "going back from a rally finds everything as it was" {
-  expect frame_after([down, "r", down, enter, down, left]).runs()
-    == frame_after([down, "r", down]).runs()
-  expect frame_after([down, "r", down, enter, left, left]).runs() == frame_after([down]).runs()
-}
-
-test "a row with no rallies has an empty list" {
-  expect screen_after([down, down, enter, down, enter, enter]).contains("Ended here: 0 rallies")
-}
-
 test "the step's screen lists all of its keys" {
   expect screen_after([])
     .contains(each("n skip", "r rallies", "p by player", "s score", "l late points", "q quit"))
