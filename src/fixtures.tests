@@ -54,6 +54,9 @@ pub const attacks = opening + """
   3-2 THA1 sl net > MAS
   """
 
+// How many letters a made-up team's name has.
+pub type NameSize = Int where 1 <= it <= 80
+
 pub fn read(text: Str) -> Tournament {
   var reader = shorthand.Reader.new()
   reader.add_file("cup.txt", text)

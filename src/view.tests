@@ -1,5 +1,5 @@
 // A Session runs the view with no terminal.
-import ./fixtures
+import ./fixtures { NameSize }
 
 const up = "\x1b[A"
 const down = "\x1b[B"
@@ -44,61 +44,6 @@ test "a long trail keeps its latest touches" {
   expect trail(path, 33) == "… › Their tap"
 }
 
-test "the opponents on offer are those that the team met, with their rallies at this step" {
-  menu = screen_after([down, enter, "o"])
-  expect menu.contains("all opponents 5")
-  expect menu.contains("Malaysia 3") and menu.contains("Korea 2")
-  expect not screen_after(["t", down, enter, "o"]).contains("Korea")
-}
-
-test "two teams of one country are told apart by their names" {
-  women = fixtures.one_ace.replace("MAS", "MYS").replace("Malaysia", "Malaysia Women")
-  expect screen_after(["o"], fixtures.one_ace + women)
-    .contains(each("all opponents 2", "Malaysia 1", "Malaysia Women 1"))
-}
-
-test "a team that's declared again without its space keeps its first spelling" {
-  later = fixtures.semi_final.replace("Viet Nam", "Vietnam").replace("Semi final", "Final")
-  expect screen_after(["o"], "{fixtures.semi_final}\n{later}").contains("│ Viet Nam 2 │")
-}
-
-test "in the team and opponent menus, a name that's cut short ends with its code" {
-  laos = "Lao People's Democratic Republic"
-  shorthand = fixtures.two_matches
-    .replace("MAS", "LAO")
-    .replace("Malaysia", laos)
-    .replace("KOR", "LAW")
-    .replace("Korea", "{laos} Women")
-  expect screen_after([each("t", "o")], shorthand)
-    .contains(each("│ Lao People's Democrati… LAO 4 │", "│ Lao People's Democrati… LAW 2 │"))
-}
-
-// A narrow screen and a scroll bar each leave less room for the names.
-test "a team's name is whole in the menu, or else it ends with its code" (size: NameSize) {
-  name = each("x", "韓").repeat(size)
-  others = List.filled_by(each(0, 20), at => "team {"Z".repeat(at + 1)} Team {at}\n").join("")
-  shorthand = fixtures.one_ace.replace("Malaysia", name) + others
-  screen = screen_after(["t"], shorthand, each(30, 80)).replace("┃", " ")
-  expect screen.contains("│ {name} 1 ") or screen.contains("… MAS 1 ")
-  expect screen.contains("│ Thailand 1 ")
-}
-
-test "an opponent filters the step that's open" {
-  keys = [down, enter, "o", down, down, enter]
-  expect screen_after(keys).starts_with("Thailand against Korea · any score · whole sets\n")
-  expect table_after(keys)
-    == ["Our instep serve 2 0", "Ended here 1 0", "Their head reception 1 1 too few"]
-}
-
-test "the score filters add to each other" {
-  ahead = ["s", down, enter]
-  expect table_after(ahead)[0] == "All our rallies 3 0"
-
-  late = ahead[..] + ["l", down, down, enter]
-  expect screen_after(late).contains("· ahead · from 8 points\n")
-  expect table_after(late)[0] == "All our rallies 2 0"
-}
-
 test "long names don't push a filter off the screen" {
   shorthand = fixtures.two_matches
     .replace("Thailand", "Lao People's Democratic Republic")
@@ -106,8 +51,6 @@ test "long names don't push a filter off the screen" {
   keys = ["o", down, down, enter, "s", down, enter, "l", down, down, enter]
   expect screen_after(keys, shorthand).contains("· ahead · from 8 points\n")
 }
-
-type NameSize = Int where 1 <= it <= 80
 
 test "the teams, the filters, the score and the winner show, whatever their length" (
   our_size: NameSize,
@@ -129,30 +72,6 @@ test "the teams, the filters, the score and the winner show, whatever their leng
     "{us} against {them} · within 2 points · from {Int(points) + 2} points\n"
   )
   expect named.contains("╭ {them}, set 1, at {score}: their point")
-}
-
-test "a filter's menu counts under the other filters, but the team menu counts everything" {
-  ahead = ["s", down, enter]
-  expect screen_after(ahead[..] + ["o"]).contains(each("all opponents 3", "Malaysia 1", "Korea 2"))
-  expect screen_after(ahead[..] + ["t"]).contains(each("Thailand 6", "Malaysia 4", "Korea 2"))
-}
-
-test "a filter that leaves nothing shows an empty step" {
-  expect table_after([down, down, enter, "o", down, down, enter])
-    == ["Their drop serve 0 0", "Ended here 0 0"]
-}
-
-test "leaving a menu changes nothing" {
-  expect screen_after([down, enter, each("t", "o", "s", "l", "n"), down, left])
-    == screen_after([down, enter])
-}
-
-test "another team starts again from the serves, with the court turned round" {
-  keys = [down, enter, "o", down, enter, "t", down, enter]
-  expect screen_after(keys).starts_with("Malaysia against all opponents")
-  expect table_after(keys)
-    == ["All our rallies 4 1", "Our drop serve 1 0 too few", "Their instep serve 3 2 too few"]
-  expect screen_after(keys + [down, down]).contains("│ · · ███3███│")
 }
 
 test "the step's screen lists all of its keys" {
