@@ -10,3 +10,15 @@ const home = "\x1b[H"
 pub fn select_row(at: Int) -> Text { home + down.repeat(at) }
 
 pub fn open_row(at: Int) -> Text { select_row(at) + enter }
+
+const skip_menu = ["Our", "Their"].flat_map(
+  side => ["reception", "set", "attack", "block"].map(phase => "{side} next {phase}")
+)
+
+// Picks an item of the skip menu, such as "Our next attack".
+pub fn skip_to(item: Str) -> Text {
+  "n" + open_row(skip_menu.find(item) else panic("the skip menu has no such item"))
+}
+
+// The usual minimum comes down to one rally.
+pub const rank_all = "-".repeat(9)

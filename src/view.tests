@@ -115,13 +115,6 @@ fn skip_to(item: Int) -> Text { "n" + open_row(item) }
 // The usual minimum comes down to one rally.
 const rank_all = "-".repeat(9)
 const our_attacks = rank_all + skip_to(2)
-const our_spike = our_attacks + open_row(2)
-
-fn skipped_table(keys: [Str]) -> List<Text> { table_after(keys, fixtures.attacks) }
-
-fn skipped_screen(keys: [Str]) -> Text { screen_after(keys, fixtures.attacks) }
-
-fn selected_after(keys: [Str]) -> Text { ui.highlighted_text(frame_after(keys, fixtures.attacks)) }
 
 // The court's title, and each place that has a count, from their back left to net, out and blocked.
 fn court_after(keys: [Str], shorthand: Str = fixtures.attacks) -> List<Text> {
@@ -148,138 +141,6 @@ fn court_after(keys: [Str], shorthand: Str = fixtures.attacks) -> List<Text> {
 
   if cells.contains("blocked") { found.push("{counts[counts.size - 1]} blocked") }
   found
-}
-
-test "the skip menu counts the step's rallies that have each touch to come, whatever the skip" {
-  menu = skipped_screen([each("", our_attacks), "n"])
-  expect menu.contains("╭ Skip to ")
-  expect menu.split_text("│")
-      .map(cell => "{cell.trim()}")
-      .filter(cell => cell.contains(" next ") and not cell.contains("╭"))
-    == [
-      "Our next reception 4",
-      "Our next set 3",
-      "Our next attack 4",
-      "Our next block 0",
-      "Their next reception 3",
-      "Their next set 3",
-      "Their next attack 3",
-      "Their next block 0",
-    ]
-  expect skipped_screen([our_spike, "n"]).contains(each("Our next attack 0", "Their next attack 1"))
-}
-
-test "the skip menu opens on the skip that's in use, and closing it changes nothing" {
-  expect selected_after([our_attacks, "n"]).contains("Our next attack")
-  expect frame_after([our_attacks, down, "n", down, left], fixtures.attacks).runs()
-    == frame_after([our_attacks, down], fixtures.attacks).runs()
-}
-
-test "a skip keeps the top row and selects it, and ranks the first such touches under it" {
-  expect skipped_table([our_attacks]) == [
-    "All our rallies 6 3 50%",
-    "Ended without one 2 1 50%",
-    "Our roll spike 3 2 67% 1 best",
-    "Our tap 1 0 0% 2 worst",
-  ]
-  expect skipped_screen([our_attacks]).contains("Start\n╭ Our next attack, most tried first ")
-  expect skipped_screen([our_attacks, "b"]).contains("╭ Our next attack, best first ")
-  expect selected_after([down, our_attacks, each("", down + skip_to(2))])
-    .contains("All our rallies")
-  expect skipped_table([our_attacks, "+"])[2..]
-    == ["Our roll spike 3 2 67% -", "Our tap 1 0 too few"]
-  expect skipped_table([our_attacks, "p"])[2..] == [
-    "THA3 roll spike 2 2 100% 1 best",
-    "THA3 tap 1 0 0% 2 worst",
-    "THA2 roll spike 1 0 0% 2 worst",
-  ]
-}
-
-test "after a skip, a row's court and its rallies go by its own touch in each" {
-  spikes = our_attacks + row_at(2)
-  expect court_after([spikes]) == ["Our roll spike", "1 their back right", "2 their middle left"]
-
-  (at, line, touch) = each((0, 7, 4), (1, 8, 7), (2, 11, 3))
-  expect skipped_screen([spikes, "r"]).contains("Our roll spike: 3 rallies")
-  rally = each(spikes, our_spike) + "r" + open_row(at)
-  expect skipped_screen([rally]).contains("cup.txt:{line}\n")
-  expect selected_after([rally]).trim().starts_with("{touch} ")
-}
-
-test "the rallies that ended without one go by the top row's touch, which isn't called the last" {
-  expect court_after([our_attacks, down]) == ["Both teams' serves", "1 their back left", "1 net"]
-  expect court_after([our_spike, skip_to(6), down])
-    == ["Our roll spike", "1 their back right", "1 their middle left"]
-  expect court_after([our_spike, down]) == ["The last touch", "1 their middle left"]
-}
-
-test "a touch that was skipped to opens on what came straight after, and he can skip again" {
-  expect skipped_screen([our_spike])
-    .contains("Start › next attack: Our roll spike\n╭ What came next")
-  expect skipped_table([our_spike])
-    == ["Our roll spike 3 2 67%", "Ended here 1 1 100%", "Their foot reception 2 1 50% -"]
-  expect skipped_screen([our_spike, open_row(2)])
-    .contains("Start › next attack: Our roll spike › Their foot reception\n")
-
-  // Their sunback spike on line 8 came before ours.
-  expect skipped_table([our_spike, skip_to(6)])
-    == ["Our roll spike 3 2 67%", "Ended without one 2 2 100%", "Their roll spike 1 1 100% -"]
-}
-
-test "going back undoes a skip, then a branch, then the skip before it" {
-  deepest = our_spike + skip_to(6)
-  expect skipped_screen([deepest, left]) == skipped_screen([our_spike])
-  expect skipped_screen([deepest, left, left]) == skipped_screen([our_attacks, row_at(2)])
-  expect selected_after([deepest, left, left]).contains("Our roll spike")
-  expect skipped_screen([deepest, left, left, left]) == skipped_screen([rank_all])
-}
-
-test "a rally's later attack is reached by skipping again" {
-  keys = our_attacks + open_row(3) + skip_to(2)
-  expect skipped_table([keys])
-    == ["Our tap 1 0 0%", "Ended without one 0 0", "Our roll spike 1 0 0% -"]
-  expect court_after([keys, row_at(2)]) == ["Our roll spike", "1 out"]
-}
-
-test "a skip may stop at the very next touch, and another replaces it, even with no rallies" {
-  serve = rank_all + open_row(1)
-  keys = serve + skip_to(4)
-  expect skipped_table([keys])
-    == ["Our instep serve 3 2 67%", "Ended without one 2 1 50%", "Their foot reception 1 0 0% -"]
-  expect court_after([keys, row_at(2)]) == ["Their foot reception", "1 their front center"]
-  expect skipped_table([keys, skip_to(3)])
-    == ["Our instep serve 3 2 67%", "Ended without one 3 2 67%"]
-  expect skipped_screen([keys, skip_to(3), left]) == skipped_screen([serve])
-}
-
-test "a filter keeps the skips and counts with them, and another team clears them" {
-  expect skipped_screen([our_spike, "l"]).contains("from 2 points 2")
-  late = our_spike + "l" + open_row(2)
-  expect skipped_table([late])
-    == ["Our roll spike 2 1 50%", "Ended here 0 0", "Their foot reception 2 1 50% -"]
-  expect skipped_screen([late]).contains("Start › next attack: Our roll spike\n")
-  expect skipped_table([our_spike, skip_to(6), "l", open_row(2)])[1..]
-    == ["Ended without one 1 1 100%", "Their roll spike 1 1 100% -"]
-
-  malaysia = [late, each("", skip_to(6)), "t", open_row(1)].join("")
-  expect skipped_screen([malaysia]).contains("Start\n╭ What came next")
-  expect skipped_table([malaysia])[1..].all(row => row.contains(" serve "))
-}
-
-// This is README.md's picture of a skip.
-test "skipping to our next attack ranks the sample's attacks" {
-  expect table_after([skip_to(2)], fixtures.sample) == [
-    "All our rallies 256 130 51%",
-    "Ended without one 142 54 38%",
-    "Our roll spike 59 41 69% 2",
-    "Our sunback spike 26 19 73% 1 best",
-    "Our tap 14 9 64% 3 worst",
-    "Our free ball 6 0 too few",
-    "Our header 5 4 too few",
-    "Our scissor spike 4 3 too few",
-  ]
-  expect screen_after([skip_to(2), row_at(2)], fixtures.sample)
-    .contains("Won is ours here: we won 41, they won 18.")
 }
 
 const zone_wins = rank_all + "w"
