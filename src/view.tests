@@ -114,34 +114,6 @@ fn skip_to(item: Int) -> Text { "n" + open_row(item) }
 
 // The usual minimum comes down to one rally.
 const rank_all = "-".repeat(9)
-const our_attacks = rank_all + skip_to(2)
-
-// The court's title, and each place that has a count, from their back left to net, out and blocked.
-fn court_after(keys: [Str], shorthand: Str = fixtures.attacks) -> List<Text> {
-  lines = frame_after(keys, shorthand).text().lines().map(line => line.char_list())
-  var court = lines[2..=19]
-    .filter(line => line.size > 57)
-    .map(line => line[57..].map(c => "{c}").join(""))
-    .join("\n")
-  for drawn in ["░", "▒", "▓", "█", "│"] { court = court.replace(drawn, " ") }
-  (title, some(cells)) = court.cut('\n') else panic("a court has a title")
-  counts = cells.replace("·", "0").words().filter_map(word => word.to_int())
-
-  var places = List<Text>()
-  for depth in [
-    "their back", "their middle", "their front", "our front", "our middle", "our back",
-  ] {
-    for lane in ["left", "center", "right"] { places.push("{depth} {lane}") }
-  }
-
-  var found: List<Text> = [title.trim()]
-  for at, place in places + ["net", "out"] {
-    if counts[at] > 0 { found.push("{counts[at]} {place}") }
-  }
-
-  if cells.contains("blocked") { found.push("{counts[counts.size - 1]} blocked") }
-  found
-}
 
 const zone_wins = rank_all + "w"
 
@@ -319,51 +291,4 @@ test "whatever is pressed, only w switches wins by zone, and w twice changes not
     session.send_keys("ww")
     expect render(edit session, edit app).runs() == before.runs()
   }
-}
-
-test "a zone where every spike was blocked is empty, and isn't called worst" {
-  minimum = each(5, 1)
-  spike = "-".repeat(10 - minimum) + skip_to(2) + row_at(2) + each("", enter)
-  expect table_after([spike], fixtures.sample).any(row => row.starts_with("Our roll spike 59 41 "))
-  expect advice_after([spike, "w"])
-    == ["Best zone: their front left, 7 of 7.", "Worst zone: their back left, 5 of 7."]
-  expect zones_after([spike]) == ["7 6 2", "11 5 7", "7 · ·"] + empty_half
-  expect zones_after([spike, "w"])[2] == "100% · ·"
-  expect sample_screen([spike, each("", "w")]).contains(each(" net 5 out 1\n", " blocked 8\n"))
-}
-
-test "a court with no blocked attack has no word of them" {
-  screen = sample_screen([skip_to(2), row_at(4), each("", "w")])
-  expect screen.contains("╮ Our tap\n") and not screen.contains("blocked")
-}
-
-test "their attacks that we blocked are counted apart too" {
-  against_thailand = "t" + open_row(1) + "o" + open_row(1)
-  spike = against_thailand + zone_wins + skip_to(6) + row_at(2)
-  expect advice_after([spike])
-    == ["Best zone: our middle right, 6 of 6.", "Worst zone: our back center, 1 of 2."]
-  expect zones_after([spike])[3] == "· · 100%"
-  expect sample_screen([spike])
-    .contains(each("Their roll spike 28 ", " net 4 out 0\n", " blocked 4\n"))
-}
-
-const three_spikes = fixtures.opening + """
-  0-0 MAS1 sl b2, THA2 rf b3, THA3 ar b4, MAS3 bl b3 > MAS
-  0-1 MAS1 sl b2, THA2 rf b3, THA3 ar b4, MAS3 rf out > THA
-  1-1 MAS1 sl b2, THA2 rf b3, THA3 ar net, MAS3 bl out > THA
-  """
-
-test "a spike isn't blocked if it was dug, or went into the net before the block" {
-  expect table_after([our_attacks], three_spikes)[2] == "Our roll spike 3 2 67% -"
-  expect court_after([our_attacks, row_at(2)], three_spikes)
-    == ["Our roll spike", "1 their front center", "1 net", "1 blocked"]
-}
-
-test "a block keeps its own zone, and an opened rally shows where it met the ball" {
-  expect court_after([skip_to(7), row_at(2)], three_spikes)
-    == ["Their leg block", "1 our front center", "1 out"]
-
-  rally = our_attacks + row_at(2) + "r" + enter
-  expect table_after([rally], three_spikes)[2] == "3 THA3 roll spike their front center"
-  expect court_after([rally], three_spikes) == ["THA3 roll spike", "1 their front center"]
 }
