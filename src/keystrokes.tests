@@ -4,6 +4,7 @@ pub const up = "\x1b[A"
 pub const down = "\x1b[B"
 pub const left = "\x1b[D"
 pub const enter = "\r"
+pub const wheel_down = "\x1b[<65;10;8M"
 const home = "\x1b[H"
 
 // The rows of a table or a menu are counted from 0.
