@@ -3,7 +3,10 @@
 pub const up = "\x1b[A"
 pub const down = "\x1b[B"
 pub const left = "\x1b[D"
+pub const right = "\x1b[C"
 pub const enter = "\r"
+pub const escape = "\x1b"
+pub const backspace = "\x7f"
 pub const wheel_down = "\x1b[<65;10;8M"
 const home = "\x1b[H"
 

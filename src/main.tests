@@ -40,9 +40,20 @@ test "it starts with the first team, q quits, and the terminal is put back" {
   expect Stdout.out.contains("Thailand") and Stdout.out.contains("under 10 rallies")
 }
 
+test "q quits from a menu too" {
+  Stdin.after(1s, each("t", "o", "s", "l", "n") + "q")
+  expect main() == 0
+}
+
 test "the options choose the team and what's too rare" {
   expect run_with(["--team", "kor", "--min", "3", "cup.txt"]) == 0
   expect Stdout.out.contains("Korea") and Stdout.out.contains("under 3 rallies")
+}
+
+test "a team that has no rallies can be chosen" {
+  Fs.files["a.txt"] = concat([fixtures.one_ace, "team KOR Korea"])
+  expect run_with(["--team", "kor", "a.txt"]) == 0
+  expect Stdout.out.contains("Korea against all opponents")
 }
 
 test "a minimum of 0, or no file, is refused" {
@@ -153,6 +164,18 @@ test "a report spells out what can't be seen, and keeps the letters of any scrip
     `a.txt:8: "เสิร์ฟ" isn't a kind of touch`,
     `a.txt:9: a line begins with team, match, set, near or a score, but found "<U+FEFF>team"`,
   ]
+}
+
+test "a report spells out what can't be seen in --team" {
+  Fs.files["a.txt"] = copy fixtures.one_ace.bytes
+  expect run_with(["--team", "th\u{200b}a", "a.txt"]) == 1
+  expect Stderr.out == "rallies: there's no team TH<U+200B>A. The teams are THA, MAS\n"
+}
+
+test "a report spells out what can't be seen in a file's name" {
+  Fs.files["day\u{a0}1.txt"] = copy "set 1".bytes
+  expect run_with(["day\u{a0}1.txt"]) == 1
+  expect Stderr.out == "day<U+00A0>1.txt:1: set comes after a match line\n"
 }
 
 // Controls, marks of direction, spaces, and others that draw nothing, one of which is a letter.

@@ -1,6 +1,8 @@
-import ./fixtures { NameSize, one_ace, semi_final, two_matches }
-import ./keystrokes { down, enter, left }
-import ./screens { screen_after }
+import ./fixtures { NameSize, one_ace, sample, semi_final, two_matches }
+import ./keystrokes { backspace, down, enter, escape, left, open_row, right, skip_to }
+import ./screens { Program, screen_after }
+
+const menu_keys: [Str; 5] = ["t", "o", "s", "l", "n"]
 
 test "the opponents on offer are those that the team met, with their rallies at this step" {
   menu = screen_after(two_matches, [down, enter, "o"]).text()
@@ -45,10 +47,9 @@ test "a team's name is whole in the menu, or else it ends with its code" (size: 
 
 test "an opponent filters the step that's open" {
   keys = [down, enter, "o", down, down, enter]
-  expect screen_after(two_matches, keys)
-    .text()
-    .starts_with("Thailand against Korea · any score · whole sets\n")
-  expect screen_after(two_matches, keys).table()
+  screen = screen_after(two_matches, keys)
+  expect screen.text().starts_with("Thailand against Korea · any score · whole sets\n")
+  expect screen.table()
     == ["Our instep serve 2 0", "Ended here 1 0", "Their head reception 1 1 too few"]
 }
 
@@ -57,8 +58,9 @@ test "the score filters add to each other" {
   expect screen_after(two_matches, ahead).table()[0] == "All our rallies 3 0"
 
   late = ahead[..] + ["l", down, down, enter]
-  expect screen_after(two_matches, late).text().contains("· ahead · from 8 points\n")
-  expect screen_after(two_matches, late).table()[0] == "All our rallies 2 0"
+  screen = screen_after(two_matches, late)
+  expect screen.text().contains("· ahead · from 8 points\n")
+  expect screen.table()[0] == "All our rallies 2 0"
 }
 
 test "a filter's menu counts under the other filters, but the team menu counts everything" {
@@ -77,14 +79,39 @@ test "a filter that leaves nothing shows an empty step" {
 }
 
 test "leaving a menu changes nothing" {
-  expect screen_after(two_matches, [down, enter, each("t", "o", "s", "l", "n"), down, left]).text()
-    == screen_after(two_matches, [down, enter]).text()
+  keys = [down, enter, each(menu_keys), down, each(left, escape, backspace)]
+  shorthand = each(two_matches, sample)
+  expect screen_after(shorthand, keys).runs() == screen_after(shorthand, [down, enter]).runs()
+}
+
+test "Right does nothing in a menu" {
+  in_menu = each(menu_keys) + down
+  expect screen_after(sample, [in_menu, right]).runs() == screen_after(sample, [in_menu]).runs()
+}
+
+test "picking the same team again keeps the opponent and the trail" {
+  spike = "o" + open_row(1) + skip_to("Our next attack") + open_row(2)
+  screen = screen_after(sample, [spike])
+  expect screen.text().starts_with("Thailand against Malaysia ")
+  expect screen.table()[0] == "Our roll spike 28 18 64%"
+  expect screen_after(sample, [spike, "t", enter]).runs() == screen.runs()
+}
+
+test "a team that has no rallies has an empty table, an empty list and no opponent" {
+  var program = Program.new(one_ace + "team KOR Korea", team: "KOR")
+  first = program.draw()
+  expect first.text().starts_with("Korea against all opponents ")
+  expect first.table() == ["All our rallies 0 0"]
+  expect program.press(enter).text().contains("All our rallies: 0 rallies")
+  expect program.press(left + "o").menu() == ["all opponents 0"]
+  expect program.press(left + "t").menu() == ["Thailand 1", "Malaysia 1", "Korea 0"]
 }
 
 test "another team starts again from the serves, with the court turned round" {
   keys = [down, enter, "o", down, enter, "t", down, enter]
-  expect screen_after(two_matches, keys).text().starts_with("Malaysia against all opponents")
-  expect screen_after(two_matches, keys).table()
+  screen = screen_after(two_matches, keys)
+  expect screen.text().starts_with("Malaysia against all opponents")
+  expect screen.table()
     == ["All our rallies 4 1", "Our drop serve 1 0 too few", "Their instep serve 3 2 too few"]
   expect screen_after(two_matches, keys + [down, down]).text().contains("│ · · ███3███│")
 }

@@ -8,13 +8,14 @@ import ./view
 
 pub data Program { app: App, session: ui.Session }
 
-// It opens on Thailand's side. `size` is the columns and the rows.
+// `size` is the columns and the rows.
 pub fn Program.new(
   shorthand: Str,
   size: (Int, Int) = (80, 24),
   query: Query = Query {},
+  team: Str = "THA",
 ) -> Program {
-  Program { app: App.new(fixtures.read(shorthand), "THA", query), session: ui.Session.new(size) }
+  Program { app: App.new(fixtures.read(shorthand), team, query), session: ui.Session.new(size) }
 }
 
 pub fn Program.draw(edit self) -> Screen {
@@ -41,6 +42,11 @@ pub fn Screen.text(self) -> Text { @frame.text().lines().map(single_spaced).join
 pub fn Screen.runs(self) -> List<List<tui.Run>> { @frame.runs() }
 
 pub fn Screen.selection(self) -> Text { ui.highlighted_text(@frame) }
+
+pub fn Screen.style_of(self, text: Str) -> tui.Style {
+  @runs().flat_map(line => line).first_where(run => run.text.contains(text))?.style
+    else panic("the screen should have that text")
+}
 
 // The panel's table, from under its header to its first empty line.
 pub fn Screen.table(self) -> List<Text> {

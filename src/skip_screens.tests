@@ -35,15 +35,14 @@ test "the skip menu opens on the skip that's in use, and closing it changes noth
 }
 
 test "a skip keeps the top row and selects it, and ranks the first such touches under it" {
-  expect screen_after(attacks, [our_attacks]).table() == [
+  screen = screen_after(attacks, [our_attacks])
+  expect screen.table() == [
     "All our rallies 6 3 50%",
     "Ended without one 2 1 50%",
     "Our roll spike 3 2 67% 1 best",
     "Our tap 1 0 0% 2 worst",
   ]
-  expect screen_after(attacks, [our_attacks])
-    .text()
-    .contains("Start\n╭ Our next attack, most tried first ")
+  expect screen.text().contains("Start\n╭ Our next attack, most tried first ")
   expect screen_after(attacks, [our_attacks, "b"]).text().contains("╭ Our next attack, best first ")
   expect screen_after(attacks, [down, our_attacks, each("", down + to_our_attack)])
     .selection()
@@ -65,8 +64,9 @@ test "after a skip, a row's court and its rallies go by its own touch in each" {
   (at, line, touch) = each((0, 7, 4), (1, 8, 7), (2, 11, 3))
   expect screen_after(attacks, [spikes, "r"]).text().contains("Our roll spike: 3 rallies")
   rally = each(spikes, our_spike) + "r" + open_row(at)
-  expect screen_after(attacks, [rally]).text().contains("cup.txt:{line}\n")
-  expect screen_after(attacks, [rally]).selection().trim().starts_with("{touch} ")
+  screen = screen_after(attacks, [rally])
+  expect screen.text().contains("cup.txt:{line}\n")
+  expect screen.selection().trim().starts_with("{touch} ")
 }
 
 test "the rallies that ended without one go by the top row's touch, which isn't called the last" {
@@ -83,10 +83,9 @@ test "the rallies that ended without one go by the top row's touch, which isn't 
 }
 
 test "a touch that was skipped to opens on what came straight after, and he can skip again" {
-  expect screen_after(attacks, [our_spike])
-    .text()
-    .contains("Start › next attack: Our roll spike\n╭ What came next")
-  expect screen_after(attacks, [our_spike]).table()
+  screen = screen_after(attacks, [our_spike])
+  expect screen.text().contains("Start › next attack: Our roll spike\n╭ What came next")
+  expect screen.table()
     == ["Our roll spike 3 2 67%", "Ended here 1 1 100%", "Their foot reception 2 1 50% -"]
   expect screen_after(attacks, [our_spike, open_row(2)])
     .text()
@@ -100,9 +99,9 @@ test "a touch that was skipped to opens on what came straight after, and he can 
 test "going back undoes a skip, then a branch, then the skip before it" {
   deepest = our_spike + to_their_attack
   expect screen_after(attacks, [deepest, left]).text() == screen_after(attacks, [our_spike]).text()
-  expect screen_after(attacks, [deepest, left, left]).text()
-    == screen_after(attacks, [our_attacks, select_row(2)]).text()
-  expect screen_after(attacks, [deepest, left, left]).selection().contains("Our roll spike")
+  screen = screen_after(attacks, [deepest, left, left])
+  expect screen.text() == screen_after(attacks, [our_attacks, select_row(2)]).text()
+  expect screen.selection().contains("Our roll spike")
   expect screen_after(attacks, [deepest, left, left, left]).text()
     == screen_after(attacks, [rank_all]).text()
 }
@@ -131,9 +130,10 @@ test "a skip may stop at the very next touch, and another replaces it, even with
 test "a filter keeps the skips and counts with them, and another team clears them" {
   expect screen_after(attacks, [our_spike, "l"]).text().contains("from 2 points 2")
   late = our_spike + "l" + open_row(2)
-  expect screen_after(attacks, [late]).table()
+  screen = screen_after(attacks, [late])
+  expect screen.table()
     == ["Our roll spike 2 1 50%", "Ended here 0 0", "Their foot reception 2 1 50% -"]
-  expect screen_after(attacks, [late]).text().contains("Start › next attack: Our roll spike\n")
+  expect screen.text().contains("Start › next attack: Our roll spike\n")
   expect screen_after(attacks, [our_spike, to_their_attack, "l", open_row(2)]).table()[1..]
     == ["Ended without one 1 1 100%", "Their roll spike 1 1 100% -"]
 

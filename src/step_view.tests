@@ -1,5 +1,5 @@
 import ./fixtures { opening, sample, two_matches }
-import ./keystrokes { down, enter, left }
+import ./keystrokes { backspace, down, enter, escape, left, right }
 import ./screens { screen_after }
 
 test "the first screen ranks each side's serves" {
@@ -42,6 +42,19 @@ test "a rare choice shows its counts, with no rate or rank" {
   expect screen_after(two_matches, []).text().contains("Our instep serve 5 2 too few")
 }
 
+test "two rates that round alike may be best and worst, which are green and red" {
+  var shorthand = opening
+  for points in 0..199 { shorthand += "{points}-0 THA1 sl a6 > THA\n" }
+  shorthand += "199-0 THA1 sl net > MAS\n"
+  for points in 199..209 { shorthand += "{points}-1 THA1 sd a4 > THA\n" }
+
+  screen = screen_after(shorthand, [])
+  expect screen.table()[1..]
+    == ["Our instep serve 200 199 100% 2 worst", "Our drop serve 10 10 100% 1 best"]
+  expect screen.style_of("Our instep serve").color == :red
+  expect screen.style_of("Our drop serve").color == :green
+}
+
 test "a missed serve is lost, but later touches may be played on from the net, or go out and win" {
   rallies = """
     0-0 THA1 sl net > MAS
@@ -70,6 +83,12 @@ test "Left goes back to the branch that was open" {
   expect screen.selection().contains("Their drop serve") and screen.text().contains("Start\n")
 }
 
+test "Right opens as Enter does, and Esc and Backspace go back as Left does" {
+  expect screen_after(sample, [down, right]).runs() == screen_after(sample, [down, enter]).runs()
+  expect screen_after(sample, [down, enter, each(escape, backspace)]).runs()
+    == screen_after(sample, [down, enter, left]).runs()
+}
+
 test "the court shows where the selected row's touches landed, from either end" {
   serves = screen_after(two_matches, [down]).text()
   expect serves.contains("│███4███ · · │") and serves.contains("net 1 out 0")
@@ -82,7 +101,8 @@ test "the court shows where the selected row's touches landed, from either end" 
 
 test "under 80 columns, the table takes the court's room and its names are whole" {
   width = each(60, 79, 80)
-  expect screen_after(sample, [down, enter], width).table() == [
+  screen = screen_after(sample, [down, enter], width)
+  expect screen.table() == [
     "Our instep serve 76 41 54%",
     "Ended here 24 14 58%",
     "Their foot reception 21 13 62% 1 best",
@@ -91,9 +111,8 @@ test "under 80 columns, the table takes the court's room and its names are whole
     "Their chest reception 8 2 too few",
   ]
 
-  screen = screen_after(sample, [down, enter], width).text()
-  expect screen.contains("their end") == (width == 80)
-  expect screen.contains("The court needs 80 columns.") == (width < 80)
+  expect screen.text().contains("their end") == (width == 80)
+  expect screen.text().contains("The court needs 80 columns.") == (width < 80)
 }
 
 test "b puts each side's best first, and its rare choices last" {
@@ -126,4 +145,10 @@ test "+ and - move the line for too few, which stops at one rally" {
   expect screen_after(sample, ["--"]).table().has("Their sole serve 8 4 50% 2")
   expect screen_after(sample, ["--+"]).table().has("Their sole serve 8 4 too few")
   expect screen_after(two_matches, ["-".repeat(20)]).text().contains("under 1 rally.")
+}
+
+test "= does what + does" {
+  screen = screen_after(sample, ["="])
+  expect screen.runs() == screen_after(sample, ["+"]).runs()
+  expect screen.text().contains("Too few: under 11 rallies. + and - change that.")
 }

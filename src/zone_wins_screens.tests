@@ -18,12 +18,10 @@ test "w shows how often each zone won, over the same shades, and w again shows t
     footer: ["net 8 out 2"],
   }
 
-  expect screen_after(sample, [serve]).court()
-    == Court { ..balls, theirs: ["66% 78% 50%", "50% 100% 40%", "· · ·"] }
-  expect screen_after(sample, [serve])
-    .text()
-    .contains(each("│██66%██▒▒78%▒▒▒▒50%▒▒│", "net 8 out 2"))
-  expect screen_after(sample, [serve]).table() == screen_after(sample, [rank_all]).table()
+  screen = screen_after(sample, [serve])
+  expect screen.court() == Court { ..balls, theirs: ["66% 78% 50%", "50% 100% 40%", "· · ·"] }
+  expect screen.text().contains(each("│██66%██▒▒78%▒▒▒▒50%▒▒│", "net 8 out 2"))
+  expect screen.table() == screen_after(sample, [rank_all]).table()
 
   expect screen_after(sample, [serve, "w"]).court() == balls
   expect screen_after(sample, [serve, "w"]).selection().contains("Our instep serve")
@@ -56,10 +54,10 @@ test "w does nothing in a menu, a list of rallies or an opened rally" {
 
 test "two lines name the best and the worst zone, with a court or without, until w again" {
   width = each(60, 80)
-  expect screen_after(sample, [rank_all_zones, down], width).zone_lines()
+  screen = screen_after(sample, [rank_all_zones, down], width)
+  expect screen.zone_lines()
     == ["Best zone: their middle center, 3 of 3.", "Worst zone: their middle right, 2 of 5."]
-  expect screen_after(sample, [rank_all_zones, down], width).text().contains("their end")
-    == (width == 80)
+  expect screen.text().contains("their end") == (width == 80)
   expect screen_after(sample, [rank_all_zones, down, "w"], width).zone_lines().is_empty()
 }
 
@@ -93,19 +91,21 @@ test "a row with one zone has no best or worst, and nor has one that isn't a cho
 
 test "after a skip, zones that all lost have no best or worst" {
   free_ball = rank_all_zones + skip_to("Our next attack") + select_row(5)
-  expect screen_after(sample, [free_ball]).text().contains("╮ Our free ball\n")
-  court = screen_after(sample, [free_ball]).court()
+  screen = screen_after(sample, [free_ball])
+  expect screen.text().contains("╮ Our free ball\n")
+  court = screen.court()
   expect (court.theirs + court.ours).join(" ").words().filter(cell => cell != "·")
     == ["0%", "0%", "0%", "0%"]
-  expect screen_after(sample, [free_ball]).zone_lines() == no_best_or_worst
+  expect screen.zone_lines() == no_best_or_worst
 }
 
 test "the net is never the worst zone, and a branch opens with the same court and lines" {
   spike = rank_all_zones + skip_to("Our next attack") + select_row(2)
   expect screen_after(sample, [spike, each("", enter)]).zone_lines()
     == ["Best zone: their front left, 7 of 7.", "Worst zone: their back left, 5 of 7."]
-  expect screen_after(sample, [spike, enter]).court() == screen_after(sample, [spike]).court()
-  expect screen_after(sample, [spike, enter]).text().contains("net 5 out 1")
+  screen = screen_after(sample, [spike, enter])
+  expect screen.court() == screen_after(sample, [spike]).court()
+  expect screen.text().contains("net 5 out 1")
 }
 
 test "wins by zone follow the filter, and stay on from the other team's side" {
