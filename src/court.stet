@@ -10,10 +10,10 @@ pub fn End.opposite(self) -> End {
   if self is :near { :far } else { :near }
 }
 
-pub type Column = Int where 1 <= it <= 3  // from the scout's left to his right
-pub type Row = Int where 1 <= it <= 6     // from the near back line to the far one
+pub type SquareColumn = Int where 1 <= it <= 3  // from the scout's left to his right
+pub type SquareRow = Int where 1 <= it <= 6     // from the near back line to the far one
 
-pub data Square { column: Column, row: Row }
+pub data Square { column: SquareColumn, row: SquareRow }
 
 // The net is between rows 3 and 4.
 pub fn Square.end(self) -> End {
@@ -29,8 +29,8 @@ pub fn Mark.parse(word: Str) -> Mark? {
   if lower == "net" { return :net }
   if lower == "out" { return :out }
   [letter, digit] = lower.bytes else return none
-  column = try Column.of(Int(letter) - Int('a') + 1)
-  row = try Row.of(Int(digit) - Int('0'))
+  column = try SquareColumn.of(Int(letter) - Int('a') + 1)
+  row = try SquareRow.of(Int(digit) - Int('0'))
   :square(Square { column, row })
 }
 
@@ -67,13 +67,13 @@ pub fn Zone.place(self) -> Int {
   }
 }
 
-table depth_of(row: Row) -> Depth {
+table depth_of(row: SquareRow) -> Depth {
   3 or 4 => :front
   2 or 5 => :middle
   else   => :back
 }
 
-table lane_of(column: Column, our_end: End) -> Lane {
+table lane_of(column: SquareColumn, our_end: End) -> Lane {
   2 | _     => :center
   1 | :near => :left
   3 | :far  => :left

@@ -19,11 +19,9 @@ pub data Query {
   minimum: Minimum = usual_minimum,
 }
 
-// The rallies that fit the filter and began with the open touches.
+// The rallies that fit the filter and reach the open step.
 spec fn Query.reached(self, plays: Plays) -> [Frozen<Play>] {
-  plays
-    .filter(play => @filter.asks_for(play.value))
-    .filter(play => step.begins_with(play.value, @path))
+  plays.filter(play => @filter.asks_for(play.value)).filter(play => step.reaches(play.value, @path))
 }
 
 // The row has all of the rallies that fit the filter, the open touches and its own subject, and no
@@ -113,7 +111,7 @@ pub fn Explorer.select(edit self, row: Size) {
 pub fn Explorer.count_under(self, filter: Filter) -> Size {
   claim result == Query { ..@query, filter }.reached(@plays).size
 
-  @plays.count(play => filter.keeps(play.value) and step.follows(play.value, @query.path))
+  @plays.count(play => filter.keeps(play.value) and step.takes_path(play.value, @query.path))
 }
 
 // How many of this step's rallies have a touch for the skip to stop at.

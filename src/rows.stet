@@ -83,7 +83,7 @@ pub spec fn have_own_ranks(rows: [Row], minimum: Minimum) -> Bool {
 pub fn Row.touch_at(self, play: Play) -> Size {
   claim result == @position_in(play)
 
-  depth = step.follow(play, @path) else panic("a row only has rallies that reach its touch")
+  depth = step.find_depth(play, @path) else panic("a row only has rallies that reach its touch")
   max(depth - 1, 0)
 }
 
@@ -213,7 +213,7 @@ proof fn branch_row_has_its_rallies(here: Step, path: [Choice], skip: Skip?, row
 pub proof fn covered_comes_next(row: Row, top: Row, play: Play, path: [Choice], skip: Skip?) {
   require top.path == path, row.points_at_own_touch(path)
   require row.subject is :ended or row.subject is :branch(choice) and choice.skip == skip
-  require step.begins_with(play, path), row.subject.covers(play, path, skip)
+  require step.reaches(play, path), row.subject.covers(play, path, skip)
   claim row.comes_next(top, play, skip)
 }
 

@@ -1,4 +1,5 @@
-// One step into the rallies: those that began with the same touches, split by what came next.
+// One step into the rallies: those that took the same path, split by what came next. A path is the
+// choices that the coach has opened, and its skips may pass over touches before or between them.
 import ./court { Side }
 import ./play { Play, Player, Plays, Shot }
 import ./tournament { Kind, Phase }
@@ -55,7 +56,8 @@ pub spec fn depth_after(play: Play, path: [Choice]) -> Int? {
   if is_touch(play, at, last) { at + 1 } else { none }
 }
 
-pub spec fn begins_with(play: Play, path: [Choice]) -> Bool { depth_after(play, path) is not none }
+// Whether the rally gets to the step at the end of the path.
+pub spec fn reaches(play: Play, path: [Choice]) -> Bool { depth_after(play, path) is not none }
 
 // The position of the touch that a step's table goes by.
 pub spec fn next_at(play: Play, path: [Choice], skip: Skip?) -> Int? {
@@ -96,7 +98,7 @@ fn find_stop(play: Play, from: Size, skip: Skip?) -> Size? {
 }
 
 // Follows the path through the rally, and returns how many touches that took.
-pub fn follow(play: Play, path: [Choice]) -> Size? {
+pub fn find_depth(play: Play, path: [Choice]) -> Size? {
   claim result == depth_after(play, path)
 
   var depth: Size = 0
@@ -111,17 +113,17 @@ pub fn follow(play: Play, path: [Choice]) -> Size? {
   depth
 }
 
-// Whether the rally began with these choices.
-pub fn follows(play: Play, path: [Choice]) -> Bool {
-  claim result == begins_with(play, path)
+// Whether the rally has each of the path's choices in turn, allowing for their skips.
+pub fn takes_path(play: Play, path: [Choice]) -> Bool {
+  claim result == reaches(play, path)
 
-  follow(play, path) is not none
+  find_depth(play, path) is not none
 }
 
 pub fn find_next(play: Play, path: [Choice], skip: Skip?) -> Size? {
   claim result == next_at(play, path, skip)
 
-  find_stop(play, try follow(play, path), skip)
+  find_stop(play, try find_depth(play, path), skip)
 }
 
 pub data Branch { choice: Choice, plays: Plays }
@@ -145,7 +147,7 @@ pub spec fn Step.is_split_at(self, path: [Choice], skip: Skip?) -> Bool {
 pub fn wins(plays: Plays, side: Side) -> Size { plays.count(play => play.winner == side) }
 
 pub fn Step.at(plays: Plays, path: [Choice], split: Split, skip: Skip? = none) -> Step {
-  claim identical(result.plays, plays.filter(play => begins_with(play.value, path)))
+  claim identical(result.plays, plays.filter(play => reaches(play.value, path)))
   claim result.is_split_at(path, skip)
 
   // The rallies at a step are those that ended there plus those in its branches, and so are the
@@ -160,7 +162,7 @@ pub fn Step.at(plays: Plays, path: [Choice], split: Split, skip: Skip? = none) -
       == if next_at(play.value, path, skip) is none { 0 } else { 1 }
   }
 
-  here = plays.filter(play => follows(play.value, path))
+  here = plays.filter(play => takes_path(play.value, path))
   var ended: Plays = [], groups = Map<Choice, Plays>()
   for at, play in here {
     invariant identical(ended, here[..at].filter(each => next_at(each.value, path, skip) is none))
@@ -235,7 +237,7 @@ pub proof fn opening_goes_one_touch_on(
   opened: [Choice],
 ) {
   require opened == path + [choice]
-  claim begins_with(play, opened) == (begins_with(play, path) and goes_on_by(play, path, choice))
+  claim reaches(play, opened) == (reaches(play, path) and goes_on_by(play, path, choice))
 }
 
 pub proof fn opening_keeps_the_branch(
@@ -246,9 +248,9 @@ pub proof fn opening_keeps_the_branch(
 ) {
   require opened == path + [choice]
   claim identical(
-    plays.filter(play => begins_with(play.value, opened)),
+    plays.filter(play => reaches(play.value, opened)),
     plays
-      .filter(play => begins_with(play.value, path))
+      .filter(play => reaches(play.value, path))
       .filter(play => goes_on_by(play.value, path, choice)),
   )
 
