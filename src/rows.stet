@@ -175,7 +175,7 @@ pub fn of_step(
   var rows: List<Row> = [
     Row { subject: :whole_step, plays: here.plays, path, tally: tally_of(here.plays, side) },
   ]
-  if skip is not none or not path.is_empty() or not here.ended.is_empty() {
+  if has_ended_row(here, path, skip) {
     rows.push(Row { subject: :ended, plays: here.ended, path, tally: tally_of(here.ended, side) })
   }
 
@@ -191,6 +191,13 @@ pub fn of_step(
   }
 
   rows + branches
+}
+
+// Every table has this row, even with no rallies, but for the table of serves, since no rally ends
+// before its serve. A Play's type does allow one with no touches, and the rows must still add up.
+fn has_ended_row(here: Step, path: [Choice], skip: Skip?) -> Bool {
+  lists_serves = path.is_empty() and skip is none
+  not lists_serves or not here.ended.is_empty()
 }
 
 spec fn Row.is_for(self, branch: Branch) -> Bool {

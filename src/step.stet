@@ -230,16 +230,6 @@ proof fn takes_one_branch(
 }
 
 // So opening a branch finds the rallies that were counted for it.
-pub proof fn opening_goes_one_touch_on(
-  play: Play,
-  path: [Choice],
-  choice: Choice,
-  opened: [Choice],
-) {
-  require opened == path + [choice]
-  claim reaches(play, opened) == (reaches(play, path) and goes_on_by(play, path, choice))
-}
-
 pub proof fn opening_keeps_the_branch(
   plays: [Frozen<Play>],
   path: [Choice],
