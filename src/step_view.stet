@@ -1,7 +1,6 @@
 // The screen for one step: a table of what came next, and its keys.
 import extra/term_ui as ui
 import extra/tui { Style }
-import ./aim { Advice, Aim }
 import ./app { App, Scroll }
 import ./court { Zone }
 import ./court_view { Figures }
@@ -9,6 +8,7 @@ import ./explorer { Explorer, Query }
 import ./keys { is_back_pressed, is_open_pressed }
 import ./ranking { Rank, Tally }
 import ./rows { Row }
+import ./zone_wins { BestAndWorst, ZoneWins }
 
 const columns = [
   ui.TableColumn { title: "Touch" },
@@ -66,7 +66,7 @@ fn table_and_court(edit explorer: Explorer, shows_zone_wins: Bool, has_court: Bo
       // This goes through all of the row's rallies, so it's done at most once.
       if has_court or shows_zone_wins { landings = row.landings() }
       if shows_zone_wins {
-        advice_lines(aim.advice(row, landings, explorer.query.minimum))
+        zone_wins_lines(zone_wins.best_and_worst(row, landings, explorer.query.minimum))
       }
 
       ui.label(whose_wins(row.tally), style: muted)
@@ -84,17 +84,17 @@ fn table_and_court(edit explorer: Explorer, shows_zone_wins: Bool, has_court: Bo
 }
 
 // These always take two rows, so that the table keeps its height as the selection moves.
-fn advice_lines(advice: Advice?) {
-  if advice is some(named) {
-    ui.label("Best zone: {aim_text(named.best)}.")
-    ui.label("Worst zone: {aim_text(named.worst)}.")
+fn zone_wins_lines(zones: BestAndWorst?) {
+  if zones is some(named) {
+    ui.label("Best zone: {zone_wins_text(named.best)}.")
+    ui.label("Worst zone: {zone_wins_text(named.worst)}.")
   } else {
     ui.label("")
     ui.label("No best or worst zone.")
   }
 }
 
-fn aim_text(named: Aim) -> Text {
+fn zone_wins_text(named: ZoneWins) -> Text {
   "{named.zone.title()}, {named.tally.won} of {named.tally.seen}"
 }
 

@@ -17,7 +17,7 @@ fn named(
 ) -> (Zone, Zone)? {
   row = Row { subject, plays: [], path, tally: Tally { side: :ours, seen: 0, won: 0 } }
   landings = Map.of(counts, ((zone, won, seen)) => (zone, Tally { side: :ours, seen, won }))
-  advice(row, landings, minimum).map(found => (found.best.zone, found.worst.zone))
+  best_and_worst(row, landings, minimum).map(found => (found.best.zone, found.worst.zone))
 }
 
 test "exact shares are compared, though these both round to 33%" {
