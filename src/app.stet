@@ -57,11 +57,24 @@ pub fn App.open_selected(edit self) {
 
 pub fn App.list_rallies(edit self) { @screen = :rallies(0) }
 
-pub fn App.toggle_zone_wins(edit self) {
-  // So doing it twice leaves everything as it was.
-  claim identical(self, App { ..old self, shows_zone_wins: not old @shows_zone_wins })
+// Switching twice leaves everything as it was. The table may scroll as the lines under it come or
+// go, so this takes the first row that's in view, and returns the row to scroll back to. That's
+// none if the table or its selection isn't the one that was there at the last switch.
+pub fn App.toggle_zone_wins(edit self, first_shown: Size) -> Size? {
+  claim identical(self, App {
+    ..old self,
+    shows_zone_wins: not old @shows_zone_wins,
+    scroll_before_switch: Scroll {
+      query: @explorer.query,
+      selected: @explorer.selected,
+      first_shown,
+    },
+  })
 
   @shows_zone_wins = not @shows_zone_wins
+  now = Scroll { query: @explorer.query, selected: @explorer.selected, first_shown }
+  was = try replace(edit @scroll_before_switch, now)
+  if was.query == now.query and was.selected == now.selected { was.first_shown } else { none }
 }
 
 pub fn App.pick(edit self, action: Action) {

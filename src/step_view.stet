@@ -1,11 +1,12 @@
 // The screen for one step: a table of what came next, and its keys.
 import extra/term_ui as ui
 import extra/tui { Style }
-import ./app { App, Scroll }
+import ./app { App }
 import ./court { Zone }
 import ./court_view { Figures }
 import ./explorer { Explorer, Query }
 import ./keys { is_back_pressed, is_open_pressed }
+import ./menu_view
 import ./ranking { Rank, Tally }
 import ./rows { Row }
 import ./zone_wins { BestAndWorst, ZoneWins }
@@ -25,7 +26,11 @@ pub fn show(edit app: App) {
   ui.with_size(
     (width, _) => table_and_court(edit app.explorer, app.shows_zone_wins, width >= width_for_court)
   )
+  shortcuts(edit app)
+}
 
+// The key help lists these in order, and this order lets its lines break between keys.
+fn shortcuts(edit app: App) {
   if is_open_pressed() { app.open_selected() }
   if is_back_pressed() { app.explorer.go_back() }
   if ui.is_pressed(:char('r'), help: "rallies") { app.list_rallies() }
@@ -33,23 +38,11 @@ pub fn show(edit app: App) {
   if ui.is_pressed(:char('p'), help: "by player") { app.explorer.toggle_split() }
   if ui.is_pressed(:char('+')) or ui.is_pressed(:char('=')) { app.explorer.change_minimum(1) }
   if ui.is_pressed(:char('-')) { app.explorer.change_minimum(-1) }
-}
-
-// This is listed after the menus' keys, so that the key help breaks between keys.
-pub fn zone_wins_shortcut(edit app: App) {
-  if not ui.is_pressed(:char('w'), help: "wins") { return }
-  app.toggle_zone_wins()
-
-  // The table may scroll as the lines under it come or go, so a second press scrolls it back.
-  (first_shown, _) = ui.visible_items("rows")
-  now = Scroll { query: app.explorer.query, selected: app.explorer.selected, first_shown }
-  if app.scroll_before_switch is some(was)
-      and was.query == now.query
-      and was.selected == now.selected {
-    ui.scroll_to("rows", was.first_shown)
+  menu_view.shortcuts(edit app)
+  if ui.is_pressed(:char('w'), help: "wins") {
+    (first_shown, _) = ui.visible_items("rows")
+    if app.toggle_zone_wins(first_shown) is some(row) { ui.scroll_to("rows", row) }
   }
-
-  app.scroll_before_switch = now
 }
 
 fn table_and_court(edit explorer: Explorer, shows_zone_wins: Bool, has_court: Bool) {

@@ -14,11 +14,7 @@ pub fn show(edit app: App) {
   })
 
   match app.screen {
-    :branches => {
-      step_view.show(edit app)
-      menu_view.shortcuts(edit app)
-      step_view.zone_wins_shortcut(edit app)
-    }
+    :branches => step_view.show(edit app)
     :rallies(selected) => app.screen = rally_view.list(app, selected)
     :replay(rally, touch) => app.screen = rally_view.replay(app, rally, touch)
   }
