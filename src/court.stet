@@ -43,16 +43,14 @@ pub table Side | word: Str | title: Str {
 pub type Depth = front | middle | back  // The front is at the net.
 pub type Lane = left | center | right   // In both halves, as the chosen team faces the net.
 
-// Where a touch sent the ball, from the chosen team's side. No mark is seen as `blocked`, which is
-// only where a table's court counts an attack that the next touch blocked.
-pub type Zone = inside(Side, Depth, Lane) | net | out | blocked
+// Where a touch sent the ball, from the chosen team's side.
+pub type Zone = inside(Side, Depth, Lane) | net | out
 
 pub fn Zone.title(self) -> Text {
   match self {
     :inside(half, depth, lane) => "{half.word} {depth.name} {lane.name}"
     :net => "the net"
     :out => "out"
-    :blocked => "blocked"
   }
 }
 
@@ -63,7 +61,6 @@ pub fn Zone.place(self) -> Int {
     :inside(:ours, depth, lane) => 3 * (3 + Int(depth)) + Int(lane)
     :net => 18
     :out => 19
-    :blocked => 20
   }
 }
 
@@ -82,7 +79,6 @@ table lane_of(column: SquareColumn, our_end: End) -> Lane {
 
 pub fn Mark.seen_from(self, our_end: End) -> Zone {
   claim (result is :net) == (self is :net) and (result is :out) == (self is :out)
-  claim result is not :blocked
 
   // A team at the near end faces the way that the scout does, so it sees what he sees.
   claim if our_end is :near and self is :square(square) and result is :inside(half, depth, lane) {

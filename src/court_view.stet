@@ -3,6 +3,7 @@ import extra/term_ui as ui
 import extra/tui { Frame, Style }
 import ./court { Depth, Lane, Side, Zone }
 import ./ranking { Minimum, Tally }
+import ./rows { CourtCounts }
 
 const cell_width = 7
 const inner_width = 3 * cell_width
@@ -19,24 +20,24 @@ const shades: [Str; 5] = [" ", "░", "▒", "▓", "█"]
 // What's written in the zones. Their shades go by the number of balls either way.
 pub type Figures = balls | wins(Minimum)
 
-pub fn show(title: Str, landings: Map<Zone, Tally>, figures: Figures) {
+pub fn show(title: Str, counts: CourtCounts, figures: Figures) {
   ui.canvas(
     width: :fixed(inner_width + 2),
-    (edit frame) => draw(edit frame, title, landings, figures),
+    (edit frame) => draw(edit frame, title, counts, figures),
   )
 }
 
-fn draw(edit frame: Frame, title: Str, landings: Map<Zone, Tally>, figures: Figures) {
-  footer = counted_apart(landings)
+fn draw(edit frame: Frame, title: Str, counts: CourtCounts, figures: Figures) {
+  footer = counted_apart(counts)
   cell_height = if frame.rows >= rows_around_cells + footer.size + 12 { 2 } else { 1 }
   net_row = 2 + 3 * cell_height
   bottom_row = net_row + 1 + 3 * cell_height
 
   frame.put(0, 0, centered(title, inner_width + 2, " "), Style { bold: true })
   frame.put(0, 1, "┌{centered(" their end ", inner_width, "─")}┐", Style {})
-  draw_half(edit frame, 2, cell_height, :theirs, landings, figures)
+  draw_half(edit frame, 2, cell_height, :theirs, counts.landings, figures)
   frame.put(0, net_row, "╞{"═".repeat(inner_width)}╡", Style {})
-  draw_half(edit frame, net_row + 1, cell_height, :ours, landings, figures)
+  draw_half(edit frame, net_row + 1, cell_height, :ours, counts.landings, figures)
   frame.put(0, bottom_row, "└{centered(" our end ", inner_width, "─")}┘", Style {})
 
   for at, line in footer {
@@ -45,10 +46,10 @@ fn draw(edit frame: Frame, title: Str, landings: Map<Zone, Tally>, figures: Figu
 }
 
 // The lines under the court, which is too narrow to have all three counts on one.
-fn counted_apart(landings: Map<Zone, Tally>) -> List<Text> {
+fn counted_apart(counts: CourtCounts) -> List<Text> {
+  CourtCounts { landings, blocked } = counts
   misses = "net {landings.get(:net)?.seen else 0}   out {landings.get(:out)?.seen else 0}"
-  blocked = landings.get(:blocked) else return [misses]
-  [misses, "blocked {blocked.seen}"]
+  if blocked == 0 { [misses] } else { [misses, "blocked {blocked}"] }
 }
 
 fn draw_half(

@@ -1,8 +1,13 @@
 // Half of each zone's points were won, rounding down.
-fn drawn(counts: Map<Zone, Size>, rows: Int, figures: Figures = :balls) -> List<Text> {
+fn drawn(
+  counts: Map<Zone, Size>,
+  rows: Int,
+  figures: Figures = :balls,
+  blocked: Size = 0,
+) -> List<Text> {
   var frame = Frame.new((23, rows))
   landings = counts.map((zone, seen) => (zone, Tally { side: :ours, seen, won: seen / 2 }))
-  draw(edit frame, "Our tap", Map.of_pairs(landings), figures)
+  draw(edit frame, "Our tap", CourtCounts { landings: Map.of_pairs(landings), blocked }, figures)
   frame.text().lines().map(line => "{line.trim_end()}")
 }
 
@@ -35,8 +40,8 @@ test "the whole court shows, whether or not there's room for tall zones" {
 }
 
 test "blocked attacks have a line of their own, which always shows, and they change no shade" {
-  pairs: List<(Zone, Size)> = [(:inside(:theirs, :back, :left), 1), (:blocked, 100_000)]
-  court = drawn(Map.of_pairs(pairs), each(12..25), each(Figures.balls, :wins(1)))
+  pairs: List<(Zone, Size)> = [(:inside(:theirs, :back, :left), 1)]
+  court = drawn(Map.of_pairs(pairs), each(12..25), each(Figures.balls, :wins(1)), blocked: 100_000)
   expect court.join("\n").contains("\n     net 0   out 0\n    blocked 100000")
   expect court[2].starts_with("│██")
 }

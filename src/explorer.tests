@@ -94,7 +94,7 @@ test "a branch opens on what came straight after, and going back undoes one move
 }
 
 fn zone_wins(row: Row) -> List<Text> {
-  row.landings().map((zone, tally) => "{zone.title()} {tally.won}/{tally.seen}")
+  row.court_counts().landings.map((zone, tally) => "{zone.title()} {tally.won}/{tally.seen}")
 }
 
 test "a zone has the wins of the row's team, in the rallies where the row's touch landed there" {

@@ -87,14 +87,13 @@ fn shot_of(touch: Touch, rally: Rally, us: Slot) -> Shot {
   }
 }
 
-// Where a table's court counts this touch. A blocked attack is written with the square where the
-// blocker met it, and it never landed there.
-pub fn Play.landing(self, at: Size) -> Zone {
+// Whether the touch at this position is an attack that the other team blocked. Its zone is then
+// where the blocker met the ball, which never landed there.
+pub fn Play.is_blocked(self, at: Size) -> Bool {
   shot = @shots[at]
   meets_block =
     @shots.get(at + 1) is some(next) and next.kind.phase is :block and next.side != shot.side
-  if meets_block and shot.kind.phase is :attack and shot.zone is :inside(..) { return :blocked }
-  shot.zone
+  meets_block and shot.kind.phase is :attack and shot.zone is :inside(..)
 }
 
 // A play is in many lists at once, so the lists share it.

@@ -7,6 +7,7 @@ import ./court_view
 import ./keys { is_back_pressed, is_open_pressed }
 import ./play { Play, Shot }
 import ./ranking { Tally }
+import ./rows { CourtCounts }
 import ./step_view
 
 const rally_columns = [
@@ -81,7 +82,8 @@ pub fn replay(app: App, rally: Size, was_selected: Size) -> Screen {
 
     shot = play.shots[selected]
     tally = Tally { side: shot.side, seen: 1, won: Int(play.winner == shot.side) }
-    court_view.show(shot_title(shot), Map.of_pairs([(shot.zone, tally)]), :balls)
+    counts = CourtCounts { landings: Map.of_pairs([(shot.zone, tally)]), blocked: 0 }
+    court_view.show(shot_title(shot), counts, :balls)
   })
 
   source = play.source

@@ -95,25 +95,30 @@ spec fn Row.is_blocked_in(self, play: Play) -> Bool {
     and own.side != next.side
 }
 
-spec fn Row.zone_in(self, play: Play) -> Zone? {
-  if @is_blocked_in(play) { Zone.blocked } else { play.shots.get(@position_in(play))?.zone }
+spec fn Row.landing_in(self, play: Play) -> Zone? {
+  if @is_blocked_in(play) { none } else { play.shots.get(@position_in(play))?.zone }
 }
 
-// How many of the row's touches landed in each zone, and how many of those points were won.
-pub fn Row.landings(self) -> Map<Zone, Tally> {
+// How many of a row's touches landed in each zone and how many of those points were won, and how
+// many were blocked instead.
+pub data CourtCounts { landings: Map<Zone, Tally>, blocked: Size }
+
+pub fn Row.court_counts(self) -> CourtCounts {
+  claim result.blocked == @plays.count(play => @is_blocked_in(play.value))
   claim every zone: Zone {
-    (result.get(zone)?.seen else 0) == @plays.count(play => @zone_in(play.value) == zone)
+    (result.landings.get(zone)?.seen else 0)
+      == @plays.count(play => @landing_in(play.value) == zone)
   }
 
   // A zone's wins are from those same rallies, and are the same team's as the row's.
   claim every zone: Zone {
-    (result.get(zone)?.won else 0)
-      == @plays.count(play => @zone_in(play.value) == zone and play.winner == @tally.side)
+    (result.landings.get(zone)?.won else 0)
+      == @plays.count(play => @landing_in(play.value) == zone and play.winner == @tally.side)
   }
 
   // Each rally is on the court once, and no zone is judged by a ball that never got there.
-  claim result.values().sum(tally => tally.seen) == @plays.size
-  claim every zone, _ in result {
+  claim result.landings.values().sum(tally => tally.seen) + result.blocked == @plays.size
+  claim every zone, _ in result.landings {
     if zone is :inside(..) {
       any play in @plays {
         play.shots.get(@position_in(play.value))?.zone == zone and not @is_blocked_in(play.value)
@@ -121,15 +126,20 @@ pub fn Row.landings(self) -> Map<Zone, Tally> {
     }
   }
 
-  var tallies = Map<Zone, Tally>()
+  var landings = Map<Zone, Tally>(), blocked: Size = 0
   for play in @plays {
-    zone = play.value.landing(@touch_at(play.value))
-    edit tally = tallies.get_or_insert(zone, Tally { side: @tally.side, seen: 0, won: 0 })
-    tally.seen += 1
-    if play.winner == @tally.side { tally.won += 1 }
+    at = @touch_at(play.value)
+    if play.value.is_blocked(at) {
+      blocked += 1
+    } else {
+      zone = play.shots[at].zone
+      edit tally = landings.get_or_insert(zone, Tally { side: @tally.side, seen: 0, won: 0 })
+      tally.seen += 1
+      if play.winner == @tally.side { tally.won += 1 }
+    }
   }
 
-  tallies
+  CourtCounts { landings, blocked }
 }
 
 pub table Order | title: Str {

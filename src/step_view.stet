@@ -2,13 +2,12 @@
 import extra/term_ui as ui
 import extra/tui { Style }
 import ./app { App }
-import ./court { Zone }
 import ./court_view { Figures }
 import ./explorer { Explorer, Query }
 import ./keys { is_back_pressed, is_open_pressed }
 import ./menu_view
 import ./ranking { Rank, Tally }
-import ./rows { Row }
+import ./rows { CourtCounts, Row }
 import ./zone_wins { BestAndWorst, ZoneWins }
 
 const columns = [
@@ -50,16 +49,16 @@ fn table_and_court(edit explorer: Explorer, shows_zone_wins: Bool, has_court: Bo
   title = "{heading}, {explorer.query.order.title}"
   minimum = explorer.query.minimum.with_noun("rally", "rallies")
   muted = ui.theme().muted
-  var landings = Map<Zone, Tally>()
+  var counts = CourtCounts { landings: Map(), blocked: 0 }
   ui.row(height: :fill, gap: 1, () => {
     ui.panel(title, width: :fill, height: :fill, () => {
       branch_table(edit explorer)
       row = explorer.selected_row()
 
       // This goes through all of the row's rallies, so it's done at most once.
-      if has_court or shows_zone_wins { landings = row.landings() }
+      if has_court or shows_zone_wins { counts = row.court_counts() }
       if shows_zone_wins {
-        zone_wins_lines(zone_wins.best_and_worst(row, landings, explorer.query.minimum))
+        zone_wins_lines(zone_wins.best_and_worst(row, counts.landings, explorer.query.minimum))
       }
 
       ui.label(whose_wins(row.tally), style: muted)
@@ -71,7 +70,7 @@ fn table_and_court(edit explorer: Explorer, shows_zone_wins: Bool, has_court: Bo
 
     if has_court {
       figures: Figures = if shows_zone_wins { :wins(explorer.query.minimum) } else { :balls }
-      court_view.show(court_title(explorer.selected_row(), explorer.query), landings, figures)
+      court_view.show(court_title(explorer.selected_row(), explorer.query), counts, figures)
     }
   })
 }

@@ -35,7 +35,7 @@ pub fn best_and_worst(row: Row, landings: Map<Zone, Tally>, minimum: Minimum) ->
     }
   }
 
-  // The coach is never steered by net, out or blocked, or by a zone that he has hardly seen.
+  // The coach is never steered by net or out, or by a zone that he has hardly seen.
   claim if result is some(BestAndWorst { best, worst }) {
     is_a_choice
       and is_ranked(best.zone, best.tally, minimum)

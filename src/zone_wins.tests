@@ -39,9 +39,8 @@ test "of equal zones, the first on the court is named, whichever was played to f
   expect named(each(counts, counts.reversed())) == (far_left, over_net)
 }
 
-test "net, out, blocked and rare zones are never named, and change nothing" {
+test "net, out and rare zones are never named, and change nothing" {
   counts: List<(Zone, Size, Size)> = [
-    (:blocked, each(0, 60), 60),
     (:net, 0, 50),
     (:out, 50, 50),
     (far_left, 9, 9),
@@ -51,7 +50,7 @@ test "net, out, blocked and rare zones are never named, and change nothing" {
   ]
   expect named(counts, 9) == (far_left, far_right)
   expect named(counts, 10) == (over_net, short)
-  expect named(counts[..6], 10) is none
+  expect named(counts[..5], 10) is none
 }
 
 test "there's nothing to choose between no zones, one zone or equal shares" {
