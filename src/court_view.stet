@@ -17,27 +17,51 @@ const our_rows: [Depth; 3] = [:front, :middle, :back]
 // The shades are characters, so that they show without color too.
 const shades: [Str; 5] = [" ", "░", "▒", "▓", "█"]
 
-// What's written in the zones. Their shades go by the number of balls either way.
-pub type Figures = balls | wins(Minimum)
+// What a court's shades and the counts under it go by, whatever is written in its zones.
+data Balls { by_zone: Map<Zone, Size>, blocked: Size = 0 }
 
-pub fn show(title: Str, counts: CourtCounts, figures: Figures) {
+fn Balls.of(counts: CourtCounts) -> Balls {
+  by_zone = Map.of_pairs(counts.landings.map((zone, tally) => (zone, tally.seen)))
+  Balls { by_zone, blocked: counts.blocked }
+}
+
+fn Balls.in_zone(self, zone: Zone) -> Size { @by_zone.get(zone) else 0 }
+
+pub fn show_one_ball(title: Str, zone: Zone) {
+  show(title, Balls { by_zone: Map.of_pairs([(zone, Size(1))]) }, (_, _) => ["1"])
+}
+
+pub fn show_balls(title: Str, counts: CourtCounts) {
+  balls = Balls.of(counts)
+  show(title, balls, (zone, _) => ["{balls.in_zone(zone)}"])
+}
+
+pub fn show_zone_wins(title: Str, counts: CourtCounts, minimum: Minimum) {
+  show(title, Balls.of(counts), (zone, cell_height) => {
+    tally = counts.landings.get(zone) else panic("only a zone that has balls is written in")
+    wins_lines(tally, minimum, cell_height)
+  })
+}
+
+// `lines_in` gives what's written in a zone that has balls, for a cell of this many lines.
+fn show(title: Str, balls: Balls, lines_in: fn(Zone, Int) -> List<Text>) {
   ui.canvas(
     width: :fixed(inner_width + 2),
-    (edit frame) => draw(edit frame, title, counts, figures),
+    (edit frame) => draw(edit frame, title, balls, lines_in),
   )
 }
 
-fn draw(edit frame: Frame, title: Str, counts: CourtCounts, figures: Figures) {
-  footer = counted_apart(counts)
+fn draw(edit frame: Frame, title: Str, balls: Balls, lines_in: fn(Zone, Int) -> List<Text>) {
+  footer = counted_apart(balls)
   cell_height = if frame.rows >= rows_around_cells + footer.size + 12 { 2 } else { 1 }
   net_row = 2 + 3 * cell_height
   bottom_row = net_row + 1 + 3 * cell_height
 
   frame.put(0, 0, centered(title, inner_width + 2, " "), Style { bold: true })
   frame.put(0, 1, "┌{centered(" their end ", inner_width, "─")}┐", Style {})
-  draw_half(edit frame, 2, cell_height, :theirs, counts.landings, figures)
+  draw_half(edit frame, 2, cell_height, :theirs, balls, lines_in)
   frame.put(0, net_row, "╞{"═".repeat(inner_width)}╡", Style {})
-  draw_half(edit frame, net_row + 1, cell_height, :ours, counts.landings, figures)
+  draw_half(edit frame, net_row + 1, cell_height, :ours, balls, lines_in)
   frame.put(0, bottom_row, "└{centered(" our end ", inner_width, "─")}┘", Style {})
 
   for at, line in footer {
@@ -46,10 +70,9 @@ fn draw(edit frame: Frame, title: Str, counts: CourtCounts, figures: Figures) {
 }
 
 // The lines under the court, which is too narrow to have all three counts on one.
-fn counted_apart(counts: CourtCounts) -> List<Text> {
-  CourtCounts { landings, blocked } = counts
-  misses = "net {landings.get(:net)?.seen else 0}   out {landings.get(:out)?.seen else 0}"
-  if blocked == 0 { [misses] } else { [misses, "blocked {blocked}"] }
+fn counted_apart(balls: Balls) -> List<Text> {
+  misses = "net {balls.in_zone(:net)}   out {balls.in_zone(:out)}"
+  if balls.blocked == 0 { [misses] } else { [misses, "blocked {balls.blocked}"] }
 }
 
 fn draw_half(
@@ -57,20 +80,21 @@ fn draw_half(
   top: Int,
   cell_height: Int,
   half: Side,
-  landings: Map<Zone, Tally>,
-  figures: Figures,
+  balls: Balls,
+  lines_in: fn(Zone, Int) -> List<Text>,
 ) {
-  most = busiest(landings)
+  most = busiest(balls)
   for depth_at, depth in if half is :ours { our_rows } else { their_rows } {
     for line in 0..cell_height {
       row = top + depth_at * cell_height + line
       frame.put(0, row, "│{" ".repeat(inner_width)}│", Style {})
       for lane_at, lane in Lane.all {
-        tally = landings.get(:inside(half, depth, lane))
-        count = tally?.seen else 0
+        zone = Zone.inside(half, depth, lane)
+        count = balls.in_zone(zone)
         left = 1 + lane_at * cell_width
         frame.put(left, row, shade(count, most).repeat(cell_width), Style { color: :yellow })
-        if cell_lines(tally, figures, cell_height).get(line) is some(text) {
+        written: List<Text> = if count == 0 { ["·"] } else { lines_in(zone, cell_height) }
+        if written.get(line) is some(text) {
           style = Style { bold: count > 0, dim: count == 0 }
           frame.put(left + (cell_width - text.char_count()) / 2, row, text, style)
         }
@@ -79,9 +103,7 @@ fn draw_half(
   }
 }
 
-fn cell_lines(landed: Tally?, figures: Figures, cell_height: Int) -> List<Text> {
-  tally = landed else return ["·"]
-  :wins(minimum) = figures else return ["{tally.seen}"]
+fn wins_lines(tally: Tally, minimum: Minimum, cell_height: Int) -> List<Text> {
   if tally.percent(minimum) is some(percent) { return ["{percent}%"] }
 
   // Like any rare choice, the zone only has its counts. They mustn't run into the next zone's.
@@ -91,8 +113,8 @@ fn cell_lines(landed: Tally?, figures: Figures, cell_height: Int) -> List<Text> 
 }
 
 // The most balls that landed in any one zone inside the lines.
-fn busiest(landings: Map<Zone, Tally>) -> Size {
-  landings.filter_map((zone, tally) => if zone is :inside(..) { tally.seen } else { none }).max()
+fn busiest(balls: Balls) -> Size {
+  balls.by_zone.filter_map((zone, count) => if zone is :inside(..) { count } else { none }).max()
     else 0
 }
 

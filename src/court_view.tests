@@ -1,13 +1,20 @@
-// Half of each zone's points were won, rounding down.
+// With a minimum, it shows wins by zone. Half of each zone's points were won, rounding down.
 fn drawn(
-  counts: Map<Zone, Size>,
+  balls: Map<Zone, Size>,
   rows: Int,
-  figures: Figures = :balls,
+  minimum: Minimum? = none,
   blocked: Size = 0,
 ) -> List<Text> {
-  var frame = Frame.new((23, rows))
-  landings = counts.map((zone, seen) => (zone, Tally { side: :ours, seen, won: seen / 2 }))
-  draw(edit frame, "Our tap", CourtCounts { landings: Map.of_pairs(landings), blocked }, figures)
+  landings = balls.map((zone, seen) => (zone, Tally { side: :ours, seen, won: seen / 2 }))
+  counts = CourtCounts { landings: Map.of_pairs(landings), blocked }
+  var session = ui.Session.new((23, rows))
+  frame = session.render((edit provider) => with ui.View = edit provider {
+    match minimum {
+      some(fewest) => show_zone_wins("Our tap", counts, fewest)
+      none => show_balls("Our tap", counts)
+    }
+  })
+
   frame.text().lines().map(line => "{line.trim_end()}")
 }
 
@@ -41,7 +48,8 @@ test "the whole court shows, whether or not there's room for tall zones" {
 
 test "blocked attacks have a line of their own, which always shows, and they change no shade" {
   pairs: List<(Zone, Size)> = [(:inside(:theirs, :back, :left), 1)]
-  court = drawn(Map.of_pairs(pairs), each(12..25), each(Figures.balls, :wins(1)), blocked: 100_000)
+  minimum: Minimum? = each(none, 1)
+  court = drawn(Map.of_pairs(pairs), each(12..25), minimum, blocked: 100_000)
   expect court.join("\n").contains("\n     net 0   out 0\n    blocked 100000")
   expect court[2].starts_with("│██")
 }
@@ -51,14 +59,14 @@ fn their_back_row(counts: [Size; 3]) -> Map<Zone, Size> {
 }
 
 test "a zone has a rate from the minimum on, and its counts below that" {
-  expect drawn(their_back_row([21, 10, 9]), 11, :wins(10))[2] == "│██48%██▒▒50%▒▒▒▒4/9▒▒│"
+  expect drawn(their_back_row([21, 10, 9]), 11, minimum: 10)[2] == "│██48%██▒▒50%▒▒▒▒4/9▒▒│"
 }
 
 test "long counts take two lines, and a low zone has just its balls" {
   counts = their_back_row([400, 200, 198])
-  expect drawn(counts, 17, :wins(500))[2..4]
+  expect drawn(counts, 17, minimum: 500)[2..4]
     == ["│█200/██▒100/▒▒99/198▒│", "│██400██▒▒200▒▒▒▒▒▒▒▒▒│"]
-  expect drawn(counts, 11, :wins(500))[2] == "│██400██▒▒200▒▒99/198▒│"
+  expect drawn(counts, 11, minimum: 500)[2] == "│██400██▒▒200▒▒99/198▒│"
 }
 
 test "each zone is drawn at its place in the reading order" {

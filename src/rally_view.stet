@@ -6,8 +6,6 @@ import ./app { App, Screen }
 import ./court_view
 import ./keys { is_back_pressed, is_open_pressed }
 import ./play { Play, Shot }
-import ./ranking { Tally }
-import ./rows { CourtCounts }
 import ./step_view
 
 const rally_columns = [
@@ -81,9 +79,7 @@ pub fn replay(app: App, rally: Size, was_selected: Size) -> Screen {
     })
 
     shot = play.shots[selected]
-    tally = Tally { side: shot.side, seen: 1, won: Int(play.winner == shot.side) }
-    counts = CourtCounts { landings: Map.of_pairs([(shot.zone, tally)]), blocked: 0 }
-    court_view.show(shot_title(shot), counts, :balls)
+    court_view.show_one_ball(shot_title(shot), shot.zone)
   })
 
   source = play.source

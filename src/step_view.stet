@@ -2,7 +2,7 @@
 import extra/term_ui as ui
 import extra/tui { Style }
 import ./app { App }
-import ./court_view { Figures }
+import ./court_view
 import ./explorer { Explorer, Query }
 import ./keys { is_back_pressed, is_open_pressed }
 import ./menu_view
@@ -68,11 +68,17 @@ fn table_and_court(edit explorer: Explorer, shows_zone_wins: Bool, has_court: Bo
       }
     })
 
-    if has_court {
-      figures: Figures = if shows_zone_wins { :wins(explorer.query.minimum) } else { :balls }
-      court_view.show(court_title(explorer.selected_row(), explorer.query), counts, figures)
-    }
+    if has_court { court(explorer, counts, shows_zone_wins) }
   })
+}
+
+fn court(explorer: Explorer, counts: CourtCounts, shows_zone_wins: Bool) {
+  title = court_title(explorer.selected_row(), explorer.query)
+  if shows_zone_wins {
+    court_view.show_zone_wins(title, counts, explorer.query.minimum)
+  } else {
+    court_view.show_balls(title, counts)
+  }
 }
 
 // These always take two rows, so that the table keeps its height as the selection moves.
