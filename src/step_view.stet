@@ -22,9 +22,10 @@ const columns = [
 const width_for_court = 80
 
 pub fn show(edit app: App) {
-  ui.with_size(
-    (width, _) => table_and_court(edit app.explorer, app.shows_zone_wins, width >= width_for_court)
-  )
+  ui.with_size((width, _) => ui.row(height: :fill, gap: 1, () => {
+    if width >= width_for_court { table_and_court(edit app) } else { table_alone(edit app) }
+  }))
+
   shortcuts(edit app)
 }
 
@@ -44,46 +45,57 @@ fn shortcuts(edit app: App) {
   }
 }
 
-fn table_and_court(edit explorer: Explorer, shows_zone_wins: Bool, has_court: Bool) {
-  heading = explorer.query.skip?.title() else "What came next"
-  title = "{heading}, {explorer.query.order.title}"
-  minimum = explorer.query.minimum.with_noun("rally", "rallies")
-  muted = ui.theme().muted
-  var counts = CourtCounts { landings: Map(), blocked: 0 }
-  ui.row(height: :fill, gap: 1, () => {
-    ui.panel(title, width: :fill, height: :fill, () => {
-      branch_table(edit explorer)
-      row = explorer.selected_row()
+fn table_and_court(edit app: App) {
+  // Counting goes through all of the row's rallies, so the lines and the court share one count. If
+  // the table moves the selection, the view runs again before anything is painted.
+  counts = app.explorer.selected_row().court_counts()
+  ui.panel(table_title(app.explorer.query), width: :fill, height: :fill, () => {
+    branch_table(edit app.explorer)
+    if app.shows_zone_wins { zone_wins_lines(app.explorer, counts) }
+    column_notes(app.explorer)
+  })
 
-      // This goes through all of the row's rallies, so it's done at most once.
-      if has_court or shows_zone_wins { counts = row.court_counts() }
-      if shows_zone_wins {
-        zone_wins_lines(zone_wins.best_and_worst(row, counts.landings, explorer.query.minimum))
-      }
+  court(app, counts)
+}
 
-      ui.label(whose_wins(row.tally), style: muted)
-      ui.label("Too few: under {minimum}. + and - change that.", style: muted)
-      if not has_court {
-        ui.label("The court needs {width_for_court} columns.", style: muted)
-      }
-    })
+fn table_alone(edit app: App) {
+  ui.panel(table_title(app.explorer.query), width: :fill, height: :fill, () => {
+    branch_table(edit app.explorer)
+    if app.shows_zone_wins {
+      zone_wins_lines(app.explorer, app.explorer.selected_row().court_counts())
+    }
 
-    if has_court { court(explorer, counts, shows_zone_wins) }
+    column_notes(app.explorer)
+    note("The court needs {width_for_court} columns.")
   })
 }
 
-fn court(explorer: Explorer, counts: CourtCounts, shows_zone_wins: Bool) {
-  title = court_title(explorer.selected_row(), explorer.query)
-  if shows_zone_wins {
-    court_view.show_zone_wins(title, counts, explorer.query.minimum)
+fn table_title(query: Query) -> Text {
+  heading = query.skip?.title() else "What came next"
+  "{heading}, {query.order.title}"
+}
+
+fn court(app: App, counts: CourtCounts) {
+  title = court_title(app.explorer.selected_row(), app.explorer.query)
+  if app.shows_zone_wins {
+    court_view.show_zone_wins(title, counts, app.explorer.query.minimum)
   } else {
     court_view.show_balls(title, counts)
   }
 }
 
+fn column_notes(explorer: Explorer) {
+  note(whose_wins(explorer.selected_row().tally))
+  minimum = explorer.query.minimum.with_noun("rally", "rallies")
+  note("Too few: under {minimum}. + and - change that.")
+}
+
+fn note(text: Str) { ui.label(text, style: ui.theme().muted) }
+
 // These always take two rows, so that the table keeps its height as the selection moves.
-fn zone_wins_lines(zones: BestAndWorst?) {
-  if zones is some(named) {
+fn zone_wins_lines(explorer: Explorer, counts: CourtCounts) {
+  row = explorer.selected_row()
+  if zone_wins.best_and_worst(row, counts.landings, explorer.query.minimum) is some(named) {
     ui.label("Best zone: {zone_wins_text(named.best)}.")
     ui.label("Worst zone: {zone_wins_text(named.worst)}.")
   } else {
