@@ -2,16 +2,12 @@
 //
 //     3-2 THA1 sl b5, MAS2 rf b4, MAS2 fh a4, MAS3 ar c2 > MAS
 import ./court { Mark }
-import ./tournament { Fixture, Kind, Occasion, Rally, Score, Slot, Source, Touch }
-
-// What's wrong with a line, in words for the scout.
-pub data Mistake { message: Text }
+import ./scout_line { Line, Mistake, first_word, parse_number, parse_team }
+import ./tournament { Fixture, Kind, Occasion, Rally, Score, Slot, Touch }
 
 const team_size = 3
 
 const letters = ascii_set_where(c => c is 'a'..='z' | 'A'..='Z')
-
-pub fn without_comment(line: Str) -> Str { line.cut('#').0.trim() }
 
 // There's one serve, which comes first and doesn't land in the server's half, nobody plays a ball
 // that landed in the other team's half, and each team has three players at most.
@@ -43,19 +39,22 @@ spec fn lands_in_half_of(mark: Mark, is_near_team: Bool) -> Bool {
   mark is :square(square) and (square.row <= 3) == is_near_team
 }
 
-pub fn parse(take source: Source, occasion: Occasion) -> Rally {
-  claim if succeeds { result.source == source and result.occasion == occasion }
+pub fn parse(line: Line, occasion: Occasion) -> Rally {
+  claim if succeeds {
+    result.source == line.source() and result.occasion == occasion
+  }
+
   claim if succeeds { could_be_played(result.touches, occasion.near) }
   claim if succeeds { any_missed_serve_loses(result) }
 
   // No touch between the commas is passed over.
-  spec written = first_word(without_comment((old source).text).cut('>').0).1
+  spec written = first_word(line.content.cut('>').0).1
   claim if succeeds { result.touches.size == written.parts(',').size }
 
   // How the touches are read doesn't depend on the teams' ends.
   claim if succeeds { result.touches == parse_touches(written, occasion.fixture) }
 
-  (play, some(winner_code)) = without_comment(source.text).cut('>')
+  (play, some(winner_code)) = line.content.cut('>')
     else fail Mistake { message: "a rally ends with its winner, as in > {occasion.fixture.first}" }
 
   (score_word, touch_list) = first_word(play)
@@ -68,41 +67,17 @@ pub fn parse(take source: Source, occasion: Occasion) -> Rally {
   check_halves(touches, occasion)
   check_players(touches, :first, occasion.fixture)
   check_players(touches, :second, occasion.fixture)
-  Rally { occasion, score, touches, winner, source }
+  Rally { occasion, score, touches, winner, source: line.source() }
 }
 
 // A forgotten `near` line can't turn a rally round. If a line is accepted with the teams at their
 // right ends, and also with them at the wrong ones, it has no square to draw.
-pub fn wrong_ends_draw_no_square(source: Source, right: Occasion) -> Bool {
+pub fn wrong_ends_draw_no_square(line: Line, right: Occasion) -> Bool {
   claim if succeeds { result }
 
-  _ = parse(source, right)
-  turned = parse(source, Occasion { ..right, near: right.near.other() })
+  _ = parse(line, right)
+  turned = parse(line, Occasion { ..right, near: right.near.other() })
   turned.touches.all(touch => touch.mark is :net | :out)
-}
-
-// Whether the text has the end of a rally anywhere in it, as in "sl b5 >".
-pub fn has_ending(text: Str) -> Bool {
-  pieces = text.split('>').list()
-  pieces[..pieces.size - 1].any(piece => {
-    [.., code, place] = piece.words().list() else return false
-    Kind.from_code(code) is not none and Mark.parse(place) is not none
-  })
-}
-
-// Returns the first word, and what follows it without the space between them.
-pub fn first_word(text: Str) -> (Str, Str) {
-  trimmed = text.trim()
-  word = trimmed.words().first() else return ("", "")
-  (word, trimmed.trim_prefix(word).trim())
-}
-
-pub fn parse_number(digits: Str) -> Size? { Size.of(try digits.parse_digits(10)) }
-
-pub fn parse_team(code: Str, fixture: Fixture) -> Slot {
-  fixture.slot_of(code.upper_ascii()) else fail Mistake {
-    message: "expected {fixture.first} or {fixture.second}, but found \"{code}\"",
-  }
 }
 
 fn parse_score(word: Str) -> Score {

@@ -2,7 +2,7 @@ import ./court { Square }
 
 fn read_line(text: Str, near: Slot = :first) -> Rally {
   fixture = Fixture { first: "THA", second: "MAS", title: "Final" }
-  parse(Source { file: "f", line_number: 1, text }, Occasion { fixture, set_number: 1, near })
+  parse(Line.new("f", 1, text), Occasion { fixture, set_number: 1, near })
 }
 
 fn mistake_in(text: Str, near: Slot = :first) -> Text {

@@ -7,7 +7,8 @@
 //     near THA
 //     0-0 THA1 sl b5, MAS2 rf out > THA
 import unicode
-import ./rally_line { Mistake, first_word, without_comment }
+import ./rally_line
+import ./scout_line { Line, Mistake, first_word, parse_number, parse_team }
 import ./tournament { Fixture, Occasion, Rally, SetNumber, Slot, Source, Tournament }
 
 pub data Problem { source: Source, message: Text }
@@ -47,8 +48,8 @@ pub fn Reader.add_file(edit self, file: Str, contents: Str) {
   claim @adds_to(old self, file, lines)
 
   // Each mistake that's found is reported at its own line.
-  claim every Reader.add_line(_, source) failed mistake {
-    @problems.has(Problem { source, message: mistake.message })
+  claim every Reader.add_line(_, line) failed mistake {
+    @problems.has(Problem { source: line.source(), message: mistake.message })
   }
 
   // If nothing is reported, every line was read without a mistake, and each of the file's rallies
@@ -63,11 +64,11 @@ pub fn Reader.add_file(edit self, file: Str, contents: Str) {
 
   @heading = none
 
-  // Under a wrong or missing heading, every line would repeat the same problem.
-  var is_lost = false
+  // Under a wrong or missing heading, the rest of the match would repeat the same problem.
+  var waits_for_match = false
   for index, text in contents.lines() {
     invariant if @problems.size == old @problems.size {
-      not is_lost
+      not waits_for_match
         and @line_numbers() == (old self).line_numbers() + rally_line_numbers(lines, index)
     }
 
@@ -75,97 +76,62 @@ pub fn Reader.add_file(edit self, file: Str, contents: Str) {
       every at in 0..index { was_accepted(at + 1, lines[at]) }
     }
 
-    keyword = keyword_of(text)
-    if keyword == "match" { is_lost = false }
-    if is_lost and keyword != "team" { continue }
+    line = Line.new(file, index + 1, text)
+    if line.kind is :match_heading(_) { waits_for_match = false }
+    if waits_for_match and line.kind is not :team_heading(_) { continue }
 
-    source = Source { file, line_number: index + 1, text }
-    @add_line(source) catch mistake {
-      @problems.push(Problem { source, message: mistake.message })
-      if not (is_rally(text) and @occasion() is not none) { is_lost = true }
+    @add_line(line) catch mistake {
+      @problems.push(Problem { source: line.source(), message: mistake.message })
+      if @leaves_headings_in_doubt(line) { waits_for_match = true }
     }
   }
 }
 
-fn keyword_of(line: Str) -> Text { first_word(without_comment(line)).0.lower_ascii() }
+// A wrong rally only spoils its own line, unless what's wrong is that a heading is missing.
+fn Reader.leaves_headings_in_doubt(self, wrong: Line) -> Bool {
+  wrong.kind is not :rally or @occasion() is none
+}
 
-fn is_rally(line: Str) -> Bool { without_comment(line).get(0) is some('0'..='9') }
-
-fn Reader.add_line(edit self, source: Source) {
+fn Reader.add_line(edit self, line: Line) {
   claim @problems == old @problems
 
   // Only a blank line, a comment, one of the four headings or a rally is accepted.
-  claim if succeeds and content(source.text).size > 0 and not is_rally_line(source.text) {
-    keyword_of(source.text) is "team" | "match" | "set" | "near"
+  claim if succeeds and content(line.text).size > 0 and not is_rally_line(line.text) {
+    is_heading_line(line.text)
   }
 
-  claim if succeeds { not source.text.trim().has('\r') }
+  claim if succeeds { not line.text.trim().has('\r') }
 
   // A rally's line adds just that rally, under the headings in force, and no other line adds any.
-  claim if succeeds and is_rally_line(source.text) {
+  claim if succeeds and is_rally_line(line.text) {
     @tournament.rallies.last() is some(rally)
       and @tournament.rallies == old @tournament.rallies + [rally]
-      and rally.source == source
+      and rally.source == line.source()
       and rally.occasion == (old self).occasion()
       and rally_line.could_be_played(rally.touches, rally.occasion.near)
   } else {
     @tournament.rallies == old @tournament.rallies
   }
 
-  if has_odd_break(source.text) {
-    fail Mistake {
-      message: "there's an odd line break in this line. End each line with LF or CR LF",
-    }
+  if line.run_together() is some(sign) {
+    // The heading before the comment is still read, so that a team's matches aren't reported for
+    // lack of its team line.
+    if sign is :rally_in_comment and line.kind is not :rally { @add_content(line) }
+    fail Mistake { message: sign.message }
   }
 
-  line = without_comment(source.text)
-  if is_rally(source.text) {
-    check_comment(source.text)
-    @add_rally(source)
-  } else if not line.is_empty() {
-    (word, rest) = first_word(line)
-    @add_heading(word, rest, source)
-
-    // This comes second, so that a team's matches aren't reported for lack of its team line.
-    check_comment(source.text)
-  }
+  @add_content(line)
 }
 
-// A comment takes the rest of its line, so it would swallow a rally that was run into it.
-fn check_comment(line: Str) {
-  if line.cut('#').1 is some(comment) and rally_line.has_ending(comment) {
-    fail Mistake { message: "there's a rally in the comment. Give it a line of its own" }
-  }
-}
-
-// An editor may show these as the end of a line. If they were let through, the rallies after one
-// would vanish into a comment, a team's name or a match's title.
-const odd_breaks: [Str; 6] = ["\r", "\x0b", "\x0c", "\u{85}", "\u{2028}", "\u{2029}"]
-
-fn has_odd_break(line: Str) -> Bool {
-  trimmed = line.trim()
-  odd_breaks.any(odd => trimmed.contains(odd))
-}
-
-fn Reader.add_heading(edit self, word: Str, rest: Str, source: Source) {
-  keyword = word.lower_ascii()
-
-  // A name or a title takes the rest of its line, so it would swallow lines that were run together.
-  if keyword is "team" | "match" and rally_line.has_ending(rest) {
-    fail Mistake {
-      message: "there's a rally in this heading. Give each heading and rally a line of its own",
-    }
-  }
-
-  match keyword {
-    "team" => @add_team(rest)
-    "match" => @start_match(rest)
-    "set" => @start_set(rest, source)
-    "near" => {
-      edit heading = @heading else fail Mistake { message: "near comes after a match line" }
-      heading.near = rally_line.parse_team(rest, heading.fixture)
-    }
-    else => fail Mistake {
+fn Reader.add_content(edit self, line: Line) {
+  match line.kind {
+    :blank => {}
+    :rally => @add_rally(line)
+    :team_heading(rest) => @add_team(rest)
+    :match_heading(rest) => @start_match(rest)
+    :set_heading(rest) => @start_set(rest, line.source())
+    :near_heading(rest) => @set_near(rest)
+    :unknown(word) => fail Mistake {
       message: "a line begins with team, match, set, near or a score, but found \"{word}\"",
     }
   }
@@ -226,8 +192,7 @@ fn Reader.start_match(edit self, rest: Str) {
 // The teams change ends between sets, so each set has to say again who is near.
 fn Reader.start_set(edit self, rest: Str, source: Source) {
   edit heading = @heading else fail Mistake { message: "set comes after a match line" }
-  written = rally_line.parse_number(rest)
-    else fail Mistake { message: "a set has a number, as in set 1" }
+  written = parse_number(rest) else fail Mistake { message: "a set has a number, as in set 1" }
   number = SetNumber.of(written) else fail Mistake { message: "sets are numbered from 1" }
 
   fixture = heading.fixture
@@ -244,17 +209,22 @@ fn Reader.start_set(edit self, rest: Str, source: Source) {
   heading = Heading { fixture, set_number: number }
 }
 
+fn Reader.set_near(edit self, code: Str) {
+  edit heading = @heading else fail Mistake { message: "near comes after a match line" }
+  heading.near = parse_team(code, heading.fixture)
+}
+
 fn Reader.occasion(self) -> Occasion? {
   heading = try @heading
   Occasion { fixture: heading.fixture, set_number: try heading.set_number, near: try heading.near }
 }
 
-fn Reader.add_rally(edit self, source: Source) {
+fn Reader.add_rally(edit self, line: Line) {
   occasion = @occasion() else fail Mistake {
     message: "a rally needs a match line, a set line and then a near line above it",
   }
 
-  rally = rally_line.parse(source, occasion)
+  rally = rally_line.parse(line, occasion)
   edit heading = @heading else panic("an occasion comes from a heading")
   (first, second) = replace(edit heading.least_score, score_after(rally))
   if rally.score.first < first or rally.score.second < second {
@@ -271,11 +241,15 @@ fn score_after(rally: Rally) -> (Int, Int) {
   }
 }
 
-// The rest are terms for the claims above. They share no code with what they check.
+// The rest are terms for the claims above. They share only first_word with what they check.
 
-spec fn content(line: Str) -> [u8] { line.cut('#').0.trim() }
+spec fn content(line: Str) -> Str { line.cut('#').0.trim() }
 
 spec fn is_rally_line(line: Str) -> Bool { content(line).first() is some('0'..='9') }
+
+spec fn is_heading_line(line: Str) -> Bool {
+  first_word(content(line)).0.lower_ascii() is "team" | "match" | "set" | "near"
+}
 
 spec fn quotes(source: Source, file: Str, lines: [Str]) -> Bool {
   source.file == file
@@ -305,7 +279,5 @@ spec fn rally_line_numbers(lines: [Str], count: Int) -> [Int] {
 }
 
 spec fn was_accepted(line_number: Int, text: Str) -> Bool {
-  any Reader.add_line(_, source) returned _ {
-    source.line_number == line_number and source.text == text
-  }
+  any Reader.add_line(_, line) returned _ { line.number == line_number and line.text == text }
 }

@@ -84,6 +84,18 @@ test "a rally in the comment on any line is the one problem, unless nothing come
     == expected
 }
 
+test "a heading's own mistake comes before a rally in its comment, but a rally's comes after" {
+  comment = " # 1-0 {ace}"
+  expect problems_in([opening + "set 0" + comment]) == ["file1:6: sets are numbered from 1"]
+  expect problems_in([opening + "0-0 THA1" + comment])
+    == ["file1:6: there's a rally in the comment. Give it a line of its own"]
+}
+
+test "the lines after an odd line break are only checked if it's in a rally" {
+  (start, problems) = each(("0-0 THA1", 2), ("# Day", 1), ("near", 1))
+  expect problems_in([opening + "{start}\rtwo\n1-0 THA1"]).size == problems
+}
+
 test "a spare CR or a page break hides nothing at either end of a line" {
   reader = read_files([opening + "\x0c\n\r0-0 THA1 sl b5 > THA\r\r\n"])
   expect reader.problems.is_empty() and reader.tournament.rallies.size == 1
