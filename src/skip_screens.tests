@@ -142,7 +142,7 @@ test "a filter keeps the skips and counts with them, and another team clears the
   expect screen_after(attacks, [malaysia]).table()[1..].all(row => row.contains(" serve "))
 }
 
-// This is README.md's picture of a skip.
+// This is README.md's example of a skip.
 test "skipping to our next attack ranks the sample's attacks" {
   expect screen_after(sample, [to_our_attack]).table() == [
     "All our rallies 256 130 51%",

@@ -16,7 +16,6 @@ test "the first screen ranks each side's serves" {
   ]
 }
 
-// This is README.md's picture.
 test "under our serve, their receptions show their own wins" {
   expect screen_after(sample, [down, enter]).table() == [
     "Our instep serve 76 41 54%",

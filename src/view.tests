@@ -1,6 +1,13 @@
-import ./fixtures { NameSize, two_matches }
+import ./fixtures { NameSize, sample, two_matches }
 import ./keystrokes { down, enter }
 import ./screens { Program, screen_after }
+
+const readme: Str = embed "../README.md"
+
+test "README.md's pictures are the screens that its keys give" {
+  drawn = screen_after(sample, [each("", down + enter)]).frame.text()
+  expect readme.contains("```\n{drawn.trim_end()}\n```")
+}
 
 test "a long trail keeps its latest touches" {
   path = [Choice { side: :ours, kind: :drop_serve }, Choice { side: :theirs, kind: :tap }]

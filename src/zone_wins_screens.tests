@@ -71,7 +71,7 @@ test "a tie goes to the zone with more balls, and then to the first on the court
     == ["Best zone: their back right, 1 of 1.", "Worst zone: their middle right, 0 of 3."]
 }
 
-// This is README.md's picture of wins by zone.
+// This is README.md's example of wins by zone.
 test "a zone under the minimum is never named, even if it always won" {
   expect screen_after(sample, ["w", down]).zone_lines()
     == ["Best zone: their back left, 19 of 29.", "Worst zone: their back right, 6 of 12."]
