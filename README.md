@@ -109,8 +109,10 @@ Where to aim is a choice too. So a zone with fewer than 10 balls has only its co
 | `b` | sorts from best to worst, or by how often each was tried |
 | `p` | splits the branches by player, or joins them again |
 | `w` | shows wins by zone, or where the balls landed again |
-| `+`, `-` | changes how many rallies a choice or a zone needs to be ranked |
+| `+` or `=`, and `-` | changes how many rallies a choice or a zone needs to be ranked |
 | `q` | quits |
+
+In a menu, Enter picks the selected item, and Left, Esc or Backspace closes it without picking.
 
 ## The scout's shorthand
 sample/cup.txt is a whole made-up tournament. A file looks like this:
