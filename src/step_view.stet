@@ -8,7 +8,7 @@ import ./keys { is_back_pressed, is_open_pressed }
 import ./menu_view
 import ./ranking { Rank, Tally }
 import ./rows { CourtCounts, Row }
-import ./zone_wins { BestAndWorst, ZoneWins }
+import ./zone_wins { ZoneWins }
 
 const columns = [
   ui.TableColumn { title: "Touch" },
